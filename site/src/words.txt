@@ -2,17 +2,17 @@
 # Words are singular, and have 3, 4, 5 or 7 letters, since those are the lengths in the grids.
 
 [animal]
-ANT APE ASP BAT BEE BOA BUG CAT COB COD COW CUB CUR DAB DOE DOG EEL ELK EMU EWE FLY FOX GNU HEN HOG
-JAY KID KOI NAG OWL PET PIG PUG PUP RAM RAT RAY ROE SOW YAK
-BEAR BIRD BOAR BUCK BULL CALF CARP CHUB CLAM COLT CRAB CROW DEER DODO DOVE DUCK FAWN FISH FLEA FOAL
-FOWL FROG GNAT GOAT GRUB GULL HAKE HARE HART HAWK HIND IBEX IBIS KITE KIWI LAMB LARK LION LOON LYNX
-MARE MINK MITE MOLE MOTH MULE MUTT NEWT ORCA PIKE PONY PUMA RHEA ROOK SEAL SLUG SOLE STAG SWAN TEAL
-TERN TICK TOAD TUNA VOLE WASP WOLF WORM WREN
+ANT APE ASP AUK BAT BEE BOA BUG CAT COB COD COW CUB CUR DAB DOE DOG EEL EFT ELK EMU EWE FLY FOX GNU
+HEN HOG JAY KID KOI NAG OWL PET PIG PUG PUP RAM RAT RAY ROE SOW TOM YAK
+BEAR BIRD BOAR BUCK BULL CALF CARP CHUB CLAM COLT COOT CRAB CROW DEER DODO DOVE DUCK FAWN FISH FLEA
+FOAL FOWL FROG GNAT GOAT GRUB GULL HAKE HARE HART HAWK HIND IBEX IBIS KITE KIWI LAMB LARK LION LOON
+LYNX MARE MINK MITE MOLE MOTH MULE MUTT NEWT ORCA PIKE PONY PUMA RHEA ROOK SEAL SLUG SOLE STAG SWAN
+TEAL TERN TICK TOAD TUNA VOLE WASP WOLF WORM WREN
 ADDER APHID BEAST BISON BREAM CAMEL CHICK CHIMP COBRA CORAL CORGI CRANE DINGO DRAKE EAGLE EGRET
 EIDER FILLY FINCH GECKO GOOSE GREBE HERON HIPPO HORSE HOUND HYENA KOALA KRILL LARVA LEECH LEMUR
-LLAMA LOUSE MACAW MIDGE MOOSE MOUSE OTTER PANDA PERCH POOCH PRAWN PUPPY QUAIL RAVEN RHINO ROBIN
-SABLE SHARK SHEEP SHREW SKATE SKINK SKUNK SLOTH SNAIL SNAKE SNIPE SPRAT SQUID STEED STEER STOAT
-STORK SWIFT SWINE TABBY TAPIR TIGER TROUT VIPER VIXEN WHALE WHELK ZEBRA
+LLAMA LOACH LOUSE MACAW MIDGE MOOSE MOUSE OTTER PANDA PERCH POOCH PRAWN PUPPY QUAIL RAVEN RHINO
+ROBIN SABLE SHARK SHEEP SHREW SKATE SKINK SKUNK SLOTH SNAIL SNAKE SNIPE SPRAT SQUID STEED STEER
+STOAT STORK SWIFT SWINE TABBY TAPIR TIGER TROUT VIPER VIXEN WHALE WHELK ZEBRA
 ANCHOVY AXOLOTL BUFFALO BULLDOG BULLOCK BUZZARD CARIBOU CATFISH CHAMOIS CHEETAH CHICKEN CRICKET
 DOGFISH DOLPHIN FIREFLY GAZELLE GIRAFFE GORILLA GOSLING GRIZZLY HADDOCK HALIBUT HAMSTER HERRING
 KESTREL LEOPARD LIONESS LOBSTER MALLARD MAMMOTH MANATEE MASTIFF MEERKAT MONGREL MUSTANG NARWHAL
@@ -21,10 +21,10 @@ SARDINE SCALLOP SEAGULL SKYLARK SPANIEL SPARROW SWALLOW TADPOLE TERMITE TERRIER 
 WAGTAIL WALLABY WARBLER WARTHOG WHIPPET WHITING WILDCAT
 
 [plant]
-ASH BAY BOX BUD ELM FIG FIR HAY HOP IVY LOG OAK OAT PEA PIP POD RUE RYE SAP TEA YAM YEW
-ALOE BARK BEAN BEET BULB BUSH CANE CORN DILL DOCK FERN FLAX HEMP HERB IRIS KALE KELP LEAF LEEK LILY
-LIME MINT MOSS OKRA PALM PEAR PINE PLUM REED RICE ROOT ROSE RUSH SAGE SEED SLOE STEM TREE TURF TWIG
-VINE WEED
+ASH BAY BOX BUD BUR ELM FIG FIR HAY HOP IVY LOG NUT OAK OAT PEA PIP POD RUE RYE SAP SOD TEA YAM YEW
+ALOE BARK BEAN BEET BULB BUSH CANE CONE CORN DILL DOCK FERN FLAX HEMP HERB HUSK IRIS KALE KELP LEAF
+LEEK LILY LIME MINT MOSS OKRA PALM PEAR PINE PLUM REED RICE ROOT ROSE RUSH SAGE SEED SLOE STEM TREE
+TURF TWIG VINE WEED
 ACORN ALDER APPLE ASPEN ASTER BASIL BEECH BERRY BIRCH BLOOM BOUGH BRIAR BROOM CEDAR CHIVE CRESS
 DAISY ELDER FROND GORSE GOURD GRAPE GRASS HAZEL HEDGE HOLLY LARCH LEMON LILAC LOTUS LUPIN MAIZE
 MANGO MAPLE MELON OLIVE ONION PANSY PEACH PEONY PETAL PLANT POPPY ROWAN SEDGE SHOOT SHRUB STALK
@@ -35,11 +35,11 @@ OREGANO PARSLEY PARSNIP PETUNIA PUMPKIN RAGWORT REDWOOD RHUBARB SAFFRON SAPLING 
 THISTLE TUSSOCK VERBENA
 
 [food]
-ALE BAP BUN COD DIP EGG FIG GIN HAM ICE JAM NUT OAT PEA PIE POP ROE RUM RYE SOY TEA YAM
+ALE BAP BUN COD DIP EGG FIG GIN HAM ICE JAM LOX NUT OAT PEA PIE POP ROE RUM RYE SOY TEA YAM
 BEAN BEEF BEER BEET BRAN BRIE CAKE CHIP CHOP CLAM COLA CORN CRAB CURD DATE DILL DUCK FETA FISH FOOD
-HAKE HERB KALE KIWI LAMB LARD LEEK LIME LOAF MALT MASH MEAD MEAL MEAT MILK MINT OKRA PEAR PLUM PORK
-PORT RICE ROLL RUSK SAGE SAGO SALT SLOE SODA SOLE SOUP STEW SUET TACO TART TOFU TUNA VEAL WHEY WINE
-YOLK
+GRUB HAKE HASH HERB KALE KIWI LAMB LARD LEEK LIME LOAF MALT MASH MEAD MEAL MEAT MILK MINT MUSH NOSH
+OKRA PATE PEAR PLUM PORK PORT RICE RIND ROLL RUSK SAGE SAGO SALT SLOE SODA SOLE SOUP SPUD STEW SUET
+TACO TART TOFU TUNA VEAL WHEY WINE YOLK
 APPLE BACON BAGEL BASIL BERRY BREAD BRINE BROTH CANDY CHIVE CIDER CLOVE COCOA CREAM CREPE CRESS
 CRUMB CRUST CURRY DOUGH FEAST FLOUR FRUIT FUDGE GRAIN GRAPE GRAVY GRUEL HONEY ICING JELLY JUICE
 KEBAB LAGER LEMON LUNCH MAIZE MANGO MELON MINCE OLIVE ONION PASTA PASTY PEACH PECAN PIZZA PRAWN
@@ -52,10 +52,10 @@ PARSLEY PARSNIP POPCORN PRETZEL PUDDING PUMPKIN RAVIOLI RHUBARB RISOTTO SAFFRON 
 SCALLOP SHERBET SPINACH SULTANA TAPIOCA TREACLE TRUFFLE VANILLA VENISON VINEGAR WHITING YOGHURT
 
 [body]
-ARM EAR EYE FIN GUM GUT HIP JAW LAP LEG LIP PAW RIB TOE
-BACK BEAK BODY BONE BROW CALF CELL CHIN CLAW FACE FANG FIST FOOT GILL HAIR HAND HEAD HEEL HOOF HORN
-IRIS JOWL KNEE LIMB LOBE LUNG MANE NAIL NAPE NECK NOSE PALM PORE RUMP SHIN SKIN SOLE TAIL TUSK VEIN
-WING
+ARM EAR EYE FIN GUM GUT HIP JAW LAP LEG LIP MAW PAW RIB TOE TUM
+BACK BEAK BODY BONE BROW CALF CELL CHIN CLAW FACE FANG FEET FIST FOOT GILL HAIR HAND HEAD HEEL HIDE
+HOOF HORN IRIS JOWL KNEE LASH LIMB LOBE LUNG MANE NAIL NAPE NECK NOSE PALM PELT PORE RUMP SHIN SKIN
+SOLE TAIL TUSK VEIN WING WOMB
 ANKLE AORTA BEARD BELLY BLOOD BOWEL BRAIN CHEEK CHEST ELBOW FEMUR FLANK FLESH GLAND HEART JOINT
 LIVER MOLAR MOUTH NAVEL NERVE ORGAN PUPIL SCALP SHANK SINEW SKULL SNOUT SPINE TALON THIGH THUMB
 TIBIA TOOTH TORSO TRUNK WAIST WRIST
@@ -63,7 +63,7 @@ ABDOMEN BLADDER EARDRUM EARLOBE EYEBALL EYEBROW EYELASH FEATHER FOREARM INCISOR 
 KNUCKLE MIDRIFF NOSTRIL RIBCAGE STERNUM STOMACH THYROID TOENAIL WHISKER
 
 [clothing]
-BIB BOA CAP FEZ FUR HAT HEM TIE WIG
+BIB BOA BOW CAP FEZ FUR HAT HEM MAC TIE WIG
 BELT BOOT CAPE CLOG COAT COWL CUFF GARB GOWN HOOD HOSE KILT MASK MITT MUFF ROBE RUFF SARI SASH SHOE
 SLIP SOCK SUIT TOGA TUTU VEIL VEST
 APRON BERET CLOAK CROWN DRESS FROCK GLOVE JEANS LAPEL SCARF SHAWL SHIRT SKIRT SMOCK STOLE TIARA
@@ -72,9 +72,9 @@ BANDANA CASSOCK COSTUME DOUBLET EARRING GARMENT HAIRNET LEOTARD MONOCLE MUFFLER 
 OVERALL PENDANT RAIMENT SINGLET SLIPPER SWEATER TOPCOAT UNIFORM YASHMAK
 
 [tool]
-AWL AXE BIT COG HOE KEY NET NIB OAR PEG PEN PIN ROD SAW
-ADZE BOLT COMB FILE FORK GEAR HOOK JACK LOOM NAIL PICK POLE PUMP RAKE RASP ROPE TACK TOOL TRAP VICE
-WHIP WIRE
+AWL AXE BIT BOW COG GUN HOE KEY NET NIB OAR PEG PEN PIN ROD SAW TAP
+ADZE BOLT COMB DART FILE FORK GEAR HOOK JACK LENS LOOM MACE NAIL PICK POLE PUMP RAKE RASP REEL ROPE
+SPUR TACK TOOL TRAP VICE VISE WAND WHIP WIRE
 ANVIL AUGER BLADE BROOM BRUSH CHAIN CLAMP CRANE DRILL GAUGE HINGE KNIFE LANCE LASSO LATHE LEVER
 PLANE PROBE QUILL RAZOR RIVET RULER SABRE SCOOP SCREW SIEVE SPADE SPEAR SWORD TONGS TORCH WEDGE
 WHISK WINCH
@@ -85,8 +85,8 @@ STAPLER THIMBLE TOOLBOX
 [household]
 BAG BED BIN BOX CAN COT CUP FAN HOB JAR JUG KEG KEY LID MAT MOP MUG PAN PEW POT RUG TAP TIN TUB URN
 VAT WOK
-BATH BOWL BUNK CASK COMB CRIB DESK DISH DOOR EWER FORK IRON LAMP OVEN PAIL RACK SACK SEAT SINK SOAP
-SOFA TANK TRAY VASE
+BATH BOWL BUNK CASK COMB CORK CRIB DESK DISH DOOR EWER FORK IRON LAMP OVEN PAIL PLUG RACK SACK SEAT
+SINK SOAP SOFA TANK TRAY VASE VIAL WICK
 BASIN BENCH BROOM BRUSH CHAIR CHEST CLOCK COUCH CRATE DIVAN DOILY DUVET EASEL FLASK FUTON GLASS
 GRATE KNIFE LADLE LINEN PLATE POKER QUILT RADIO SHEET SHELF SIEVE SPOON STOOL STOVE TABLE TOWEL
 TRUNK WHISK
@@ -95,11 +95,11 @@ DRESSER DUSTBIN DUSTPAN FREEZER HAMMOCK INKWELL LANTERN OTTOMAN PITCHER PLATTER 
 TANKARD TOASTER TUMBLER WASHTUB
 
 [place]
-BAR BAY BOG DAM DEN FEN GYM HUT INN LAB LEA PIT PUB SEA SPA STY TOR WAY ZOO
-ARCH BANK BARN BECK CAFE CAMP CAPE CAVE CITY CLUB COVE CRAG DALE DELL DOCK DOME DUNE FARM FELL FORD
-FORT GLEN GULF HALL HILL HOME ISLE JAIL LAIR LAKE LAND LANE LAWN LOCH LOFT MAZE MERE MILL MINE MOAT
-MOOR NEST NOOK PARK PASS PATH PEAK PIER POND POOL PORT QUAY REEF RINK ROAD ROOM SHED SHOP SILO SITE
-TARN TOMB TOWN VALE WARD WEIR WELL WOOD YARD
+BAR BAY BOG DAM DEN FEN GYM HUT INN LAB LEA PIT PUB RUT SEA SPA STY TOR WAY ZOO
+ARCH BANK BARN BECK CAFE CAMP CAPE CAVE CITY CLUB COOP COVE CRAG DALE DELL DOCK DOME DUNE FARM FELL
+FORD FORT GLEN GULF HALL HILL HIVE HOME ISLE JAIL LAIR LAKE LAND LANE LAWN LIDO LOCH LOFT MALL MART
+MAZE MERE MILL MINE MIRE MOAT MOOR NEST NOOK PARK PASS PATH PEAK PIER POND POOL PORT QUAY REEF RINK
+ROAD ROOM SHED SHOP SILO SITE SLUM TARN TOMB TOWN VALE WARD WEIR WELL WOOD YARD
 ABBEY AISLE ALLEY ARENA ATOLL ATTIC BEACH BOOTH BROOK CABIN CANAL CLIFF COAST COPSE COURT CREEK
 CRYPT DELTA DEPOT DITCH FIELD FJORD GLADE GORGE GROVE HAVEN HEATH HOTEL HOUSE HOVEL INLET ISLET
 JETTY KIOSK KNOLL LODGE MANOR MARSH MOTEL MOUND MOUNT OASIS OCEAN PLAIN PLAZA PORCH RANCH REALM
@@ -117,15 +117,16 @@ CLIMATE CYCLONE DRIZZLE DROUGHT MONSOON RAINBOW SUNRISE TEMPEST THUNDER TORNADO 
 WEATHER
 
 [person]
-ACE BOY CAD DAD DON FAN FOE FOP GUY IMP KID LAD MAN MUM NUN OAF PAL SIR SON SPY TOT VET WAG WIT
-AIDE ALLY AUNT BABE BARD BEAU BORE BOSS CHAP CHEF CHUM COOK CZAR DAME DEAN DOLT DUKE DUPE EARL FOOL
-GENT GIRL GURU HEIR HERO HOST KING LADY LASS LIAR LORD LOUT MAID MATE MONK PAGE PEER POET POPE SAGE
-SEER SERF SIRE SNOB TEEN TSAR TWIN USER WIFE
-ABBOT ACTOR ADULT AGENT BAKER BARON BOXER BRIDE BUYER CADET CHIEF CHILD CLERK CLOWN COACH COMIC
-COUNT CROOK DIVER DONOR DUNCE ELDER ENEMY ENVOY FRIAR GIANT GROOM GUARD GUEST GUIDE JUDGE KNAVE
-LOVER MAJOR MAKER MASON MAYOR MEDIC MINER MISER MODEL NIECE NINNY NOMAD NURSE OWNER PILOT PIPER
-PRIOR PUPIL QUEEN RACER REBEL RIDER RIVAL ROGUE ROWER RULER SAINT SCOUT TENOR THIEF TUTOR UNCLE
-USHER VALET VICAR WIDOW WITCH WOMAN YOUTH
+ACE BOY CAD COP DAD DOC DON ELF FAN FOE FOP GAL GUY HAG IMP KID LAD MAN MUM NUN OAF PAL PRO SIR SON
+SOT SPY TOT VET WAG WIT
+AIDE ALLY AUNT BABE BARD BEAU BORE BOSS CHAP CHEF CHUM COOK CZAR DAME DEAN DIVA DOLT DUKE DUPE EARL
+FOOL GENT GIRL GURU HEIR HERO HOST KING LADY LASS LIAR LORD LOUT MAID MAMA MATE MONK NERD PAGE PAPA
+PEER POET POPE SAGE SEER SERF SIRE SNOB SPIV TEEN TOFF TSAR TWIN TWIT TYKE USER WAIF WIFE
+ABBOT ACTOR ADULT AGENT BAKER BARON BLOKE BOXER BRIDE BUYER CADET CHIEF CHILD CLERK CLOWN COACH
+COMIC COUNT CROOK DIVER DONOR DUNCE ELDER ENEMY ENVOY FRIAR GIANT GIVER GROOM GUARD GUEST GUIDE
+HATER JUDGE KNAVE LOSER LOVER MAJOR MAKER MASON MAYOR MEDIC MINER MISER MODEL NIECE NINNY NOMAD
+NURSE OWNER PAYER PILOT PIPER PRIOR PUPIL QUEEN RACER REBEL RIDER RIVAL ROGUE ROWER RULER SAINT
+SAVER SCOUT TAKER TAMER TENOR THIEF TUTOR UNCLE USHER VALET VICAR WIDOW WITCH WOMAN YOUTH
 ACROBAT ADMIRAL ANALYST ATHLETE AUDITOR BAILIFF BROTHER BUILDER BURGLAR BUTCHER CAPTAIN CASHIER
 CHEMIST CITIZEN COBBLER COLONEL CONVICT COURIER CURATOR CYCLIST DENTIST DRUMMER DUCHESS EMPEROR
 EMPRESS FIDDLER FLORIST FOOTMAN GENERAL GYMNAST HEIRESS HEROINE HUSBAND JANITOR JUGGLER LEARNER
@@ -154,32 +155,37 @@ TOCCATA TRUMPET UKULELE
 
 [vehicle]
 ARK BUS CAB CAR GIG JET RIG SUB TUG VAN
-BIKE BOAT CART DHOW DRAY HULK JEEP JUNK LIMO PUNT RAFT SHIP SLED TANK TAXI TRAM YAWL
+BIKE BOAT BRIG CART DHOW DRAY HULK JEEP JUNK LIMO PUNT RAFT SHIP SLED TANK TAXI TRAM YAWL
 BARGE BUGGY CANOE COACH COUPE CYCLE FERRY FLOAT KAYAK KETCH LINER LORRY MOPED PLANE SEDAN SKIFF
 SLOOP TRAIN TRUCK WAGON YACHT
 AIRSHIP BICYCLE CARAVAN CHARIOT CLIPPER CORACLE CRUISER DREDGER FRIGATE GALLEON GONDOLA MINIBUS
 OMNIBUS ROWBOAT SCOOTER SHUTTLE STEAMER TRACTOR TRAILER TRAWLER TROLLEY TUGBOAT WARSHIP
 
 [action]
-ACT ADD AID AIL AIM ASK BAN BEG BET BID BOB BOW BUY CON CRY CUT DIE DIG DRY DUB DYE EAT EBB EKE END
-ERR FIT FIX GET HEW HIT HUG IRK JAB JOG JOT JUT LAG LET LIE LOB LOP LUG MAR MIX MOW NAB NAP NIP NOD
-OPT OWE OWN PAT PAY PLY PRY PUT RID RIP ROB ROT ROW RUB RUN SAG SAY SEE SET SEW SIP SIT SKI SOB SUE
-SUP TAG TIP TOP TOW TRY USE VEX VIE VOW WED WIN WOO YAP ZAP ZIP
-ACHE BAKE BASK BAWL BEND BIDE BIND BITE BLOW BOIL BRAG BREW BURN BURY CALL CARE CAST CHAR CHAT CHEW
-CITE CLAP CLIP COAX COIL COME COPE COPY CRAM CROP CULL CURB CURE CURL DARE DARN DART DASH DAUB DEAL
-DEFY DENT DENY DINE DIVE DOLE DOTE DOZE DRAG DRAW DRIP DROP DUMP DUNK EARN EASE EDIT EMIT ENVY FADE
-FAIL FALL FARE FEED FEEL FEND FILL FIND FLAP FLEE FLIP FLIT FLOP FLOW FOIL FOLD FRET FUME FUSE GAIN
-GAPE GASP GAZE GIVE GLOW GNAW GOAD GRAB GRIN GRIP GROW GULP GUSH HACK HALT HANG HARM HATE HAUL HAVE
-HEAL HEAR HEED HELP HIDE HIKE HIRE HISS HOLD HONE HOOT HOPE HOWL HUNT HURL HURT HUSH JEST JILT JOIN
-JOLT JUMP KEEP KICK KISS KNIT KNOW LEAD LEAK LEAN LEAP LEND LICK LIFT LIKE LIMP LIVE LOAD LOAN LOCK
-LOLL LOOK LOPE LOSE LOVE LULL LURE LURK MAKE MELT MEND MISS MOAN MOCK MOPE MOVE MUSE NEED OBEY OMIT
-OOZE PACE PACK PANT PARE PAVE PECK PEEK PEEL PEEP PELT PLAN PLAY PLOD PLOT PLUG POKE POSE POUR POUT
-PRAY PROD PULL PURR PUSH QUIT RACE RAGE RAID RANT RATE RAVE READ REAP RELY RENT REST RIDE RILE RING
-RISE ROAM ROAR ROVE RUIN RULE SAIL SAVE SCAN SEAR SEEK SEEM SEEP SELL SEND SHUN SHUT SIFT SIGH SKID
-SKIM SKIP SLAM SLAP SLAY SLIT SNAP SNIP SNUB SOAK SOAR SORT SPAR SPIN SPIT STAB STAY STEP STIR STOP
-STOW STUN SULK SWAP SWAY SWIM TAKE TALK TEAR TELL TEND TEST TILT TIRE TOIL TOSS TOTE TOUR TREK TRIM
-TRIP TROT TUCK TURN UNDO URGE VARY VEER VENT VOTE WADE WAFT WAIL WAIT WAKE WALK WANE WANT WARN WARP
-WASH WAVE WEAN WEAR WEEP WELD WILT WINK WIPE WISH WORK WRAP YANK YAWN YELL YELP ZOOM
+ACT ADD AID AIL AIM ARE ASK ATE BAN BEG BET BID BOB BUY CON CRY CUT DID DIE DIG DIN DRY DUB DUG DYE
+EAT EBB EKE END ERR FED FIT FIX GAB GAG GET GOT HAD HAS HEW HEX HID HIT HUG IRK JAB JOG JOT JUT LAG
+LAM LED LET LIE LIT LOB LOP LUG MAR MET MIX MOB MOW NAB NAP NIP NOD OPT OWE OWN PAD PAT PAY PLY PRY
+PUT RAN REV RID RIP ROB ROT ROW RUB RUN SAG SAT SAY SEE SET SEW SIN SIP SIT SKI SOB SUE SUM SUP TAG
+TEE TIP TOP TOW TRY USE VEX VIE VOW WAD WAS WED WIN WON WOO YAP YEN ZAG ZAP ZIP
+ACHE BAKE BASH BASK BATE BAWL BEEN BEND BIDE BIND BITE BLED BLEW BLOW BOIL BRAG BRED BREW BURN BURY
+BUZZ CALL CAME CARE CAST CEDE CHAR CHAT CHEW CHUG CITE CLAD CLAP CLIP COAX COIL COME COPE COPY CRAM
+CROP CULL CURB CURE CURL DARE DARN DASH DAUB DEAL DEEM DEFY DENT DENY DICE DINE DIVE DOFF DOLE DONE
+DOOM DOTE DOZE DRAG DRAW DRIP DROP DUMP DUNK EARN EASE EDIT EMIT ENVY FADE FAIL FALL FARE FEED FEEL
+FELT FEND FILL FIND FIZZ FLAP FLAY FLED FLEE FLEW FLIP FLIT FLOG FLOP FLOW FOIL FOLD FRET FUME FUSE
+GAIN GAPE GASH GASP GAVE GAWK GAZE GIRD GIVE GLOW GNAW GOAD GONE GRAB GREW GRIN GRIP GROW GULP GUSH
+HACK HALT HANG HARM HATE HAUL HAVE HEAL HEAR HEED HELD HELP HIKE HIRE HISS HOLD HONE HONK HOOT HOPE
+HOWL HUNT HURL HURT HUSH ITCH JEER JEST JIBE JILT JOIN JOLT JUMP KEEP KEPT KICK KISS KNEW KNIT KNOW
+LAUD LEAD LEAK LEAN LEAP LEER LEND LENT LICK LIFT LIKE LIMP LIVE LOAD LOAN LOCK LOLL LOOK LOPE LOSE
+LOVE LULL LURE LURK MADE MAKE MAUL MELT MEND MISS MOAN MOCK MOPE MOVE MUCK MULL MUSE NEED NICK OBEY
+OGLE OMIT OOZE PACE PACK PAID PALE PANG PANT PARE PAVE PEAL PECK PEEK PEEL PEEP PLAN PLAY PLOD PLOP
+PLOT POKE POSE POUR POUT PRAY PROD PUFF PULL PURR PUSH QUIT RACE RAGE RAID RANG RANT RATE RAVE RAZE
+READ REAP REEK RELY RENT REST RIDE RILE RING RIOT RISE ROAM ROAR RODE ROMP ROUT ROVE RUIN RULE SAID
+SAIL SANG SANK SAVE SCAM SCAN SEAR SEEK SEEM SEEN SEEP SELL SEND SENT SHOT SHUN SHUT SIFT SIGH SKEW
+SKID SKIM SKIP SLAM SLAP SLAY SLID SLIT SLOG SLUR SNAG SNAP SNIP SNUB SOAK SOAR SOLD SORT SOWN SPAR
+SPEW SPIN SPIT STAB STAY STEP STIR STOP STOW STUB STUN SULK SUNG SUNK SWAP SWAY SWIM TAKE TALK TAME
+TEAR TELL TEND TEST TILT TIRE TOIL TOLD TOOK TORE TOSS TOTE TOUR TOUT TREK TRIM TRIP TROT TUCK TUFT
+TURN UNDO URGE VARY VEER VENT VOTE WADE WAFT WAIL WAIT WAKE WALK WANE WANT WARN WARP WASH WAVE WEAN
+WEAR WEEP WELD WENT WEPT WHIZ WILE WILT WINK WIPE WISH WOKE WORE WORK WRAP YANK YAWN YELL YELP ZOOM
 ABIDE ADAPT ADMIT ADOPT ADORE AGREE ALLOW ALTER AMAZE AMBLE AMEND AMUSE ANNOY APPLY ARGUE ARISE
 AVERT AVOID AWAKE BASTE BATHE BEGIN BLAME BLARE BLAST BLEAT BLEND BLESS BLINK BLUSH BOAST BOOST
 BRACE BREAK BREED BRING BUDGE BUILD BURST CARRY CARVE CATCH CEASE CHASE CHEAT CHECK CHEER CHIDE
@@ -189,14 +195,14 @@ ELUDE ENACT ENJOY ENTER ERASE ERODE ERUPT EVADE EVICT EXALT EXCEL EXIST EXPEL FE
 FLICK FLING FLOUT FLUSH FORGE FROWN GLARE GLEAM GLEAN GLIDE GLOAT GRANT GRASP GRAZE GREET GRIND
 GROAN GROWL GRUNT GUESS HATCH HAUNT HEAVE HOARD HOIST HOVER HURRY IMPLY INFER KNEAD KNEEL KNOCK
 LAUGH LEARN LEASE LEAVE LURCH MARRY MERGE MIMIC MOURN MUNCH NUDGE OFFER PAINT PARSE PAUSE PINCH
-PLEAD PLUCK POINT POUND PRIZE PROVE PROWL QUAKE QUOTE RAISE RALLY REACH REACT RELAX RENEW REPAY
-REPLY RINSE ROUSE SCARE SCOLD SCORN SCOUR SCOWL SCRUB SEIZE SERVE SHAKE SHARE SHAVE SHEAR SHIFT
-SHINE SHOUT SHOVE SHRUG SKULK SLASH SLEEP SLICE SLIDE SLINK SMASH SMEAR SMELL SMILE SNEAK SNEER
-SNIFF SNORE SNORT SOLVE SPARE SPEAK SPELL SPEND SPILL SPLIT SPOIL SPRAY STACK STAIN STAMP STAND
-STARE START STEAL STICK STING STRAY STUDY SURGE SWEAR SWEEP SWELL SWING SWOON SWOOP TASTE TEACH
-TEASE TEMPT THANK THINK THROW TOUCH TRACE TRADE TREAD TRUST TWIRL TWIST UNITE UNTIE VISIT WAIVE
-WASTE WATCH WAVER WEAVE WEIGH WHINE WHIRL WIDEN WIELD WINCE WORRY WRECK WRING WRITE YEARN YIELD
-YODEL
+PLEAD PLUCK POINT POUND PRIZE PROVE PROWL QUAKE QUELL QUOTE RAISE RALLY REACH REACT RELAX RENEW
+REPAY REPLY RINSE ROUSE SCARE SCOLD SCORN SCOUR SCOWL SCRUB SEIZE SERVE SHAKE SHARE SHAVE SHEAR
+SHIFT SHINE SHOUT SHOVE SHRUG SKULK SLASH SLEEP SLICE SLIDE SLINK SMASH SMEAR SMELL SMILE SNEAK
+SNEER SNIFF SNORE SNORT SOLVE SPARE SPEAK SPELL SPEND SPILL SPLIT SPOIL SPRAY STACK STAIN STAMP
+STAND STARE START STEAL STICK STING STRAY STUDY SURGE SWEAR SWEEP SWELL SWING SWOON SWOOP TASTE
+TEACH TEASE TEMPT THANK THINK THROW TOUCH TRACE TRADE TREAD TRUST TWIRL TWIST UNITE UNTIE VISIT
+WAIVE WASTE WATCH WAVER WEAVE WEIGH WHINE WHIRL WIDEN WIELD WINCE WORRY WRECK WRING WRITE YEARN
+YIELD YODEL
 ABANDON ABOLISH ACHIEVE ACQUIRE ADVANCE AGITATE APPROVE ARRANGE ATTEMPT ATTRACT BELIEVE BEWITCH
 BREATHE BROADEN CAPTURE CHERISH CHUCKLE CLARIFY CLATTER COLLECT COMBINE COMFORT COMMAND COMPARE
 COMPETE COMPOSE CONCEAL CONCEDE CONDEMN CONDUCT CONFESS CONFIDE CONFIRM CONFUSE CONJURE CONNECT
@@ -217,16 +223,16 @@ UNCOVER UNDERGO UNEARTH UNRAVEL UPGRADE UPSTAGE VENTURE VIBRATE WARRANT WELCOME 
 WHISTLE WHITTLE WORSHIP WRANGLE WRESTLE WRIGGLE WRINKLE
 
 [quality]
-APT BAD BIG COY DIM DUE FAR FAT FEW FUN HOT ICY ILL LAX LIT LOW MAD NEW ODD OLD RAW SAD SHY SLY WAN
-WEE WET WRY
-ABLE AGED AIRY ARID AVID BALD BARE BASE BENT BEST BOLD BONY BUSY COOL COSY CURT CUTE DAFT DANK DARK
-DEAD DEAF DEAR DEEP DEFT DIRE DOUR DRAB DUAL DULL EASY EDGY EPIC EVEN EVIL FAIR FAKE FAST FINE FIRM
-FLAT FOND FOUL FREE FULL GLAD GLIB GLUM GOOD GORY GRIM HALE HALF HARD HAZY HIGH HOLY HUGE IDLE INKY
-JUST KEEN KIND LAME LANK LAST LATE LAZY LEFT LONE LONG LOST LOUD LUSH MAIN MALE MEAN MEEK MILD MUTE
-NEAR NEAT NEXT NICE NOSY NULL NUMB OILY OPEN ORAL OVAL PALE PERT POOR POSH PRIM PUNY PURE RANK RAPT
-RARE RASH REAL RICH RIFE RIPE ROSY RUDE SAFE SAME SANE SICK SLIM SLOW SMUG SNUG SOFT SORE SOUR SPRY
-SURE TALL TAME TAUT THIN TIDY TINY TORN TRUE UGLY VAIN VAST VILE VOID WARM WARY WAVY WEAK WIDE WILD
-WILY WIRY WISE WORN ZANY
+ALL APT BAD BIG COY DIM DUE FAR FAT FEW FUN GAY HOT ICY ILL LAX LOW MAD NEW ODD OFF OLD RAW SAD SHY
+SLY WAN WEE WET WRY
+ABLE AGED AIRY AJAR ARID AVID BALD BARE BASE BENT BEST BOLD BONY BUSY COOL COSY CURT CUTE DAFT DANK
+DARK DEAD DEAF DEAR DEEP DEFT DEWY DIRE DOUR DRAB DUAL DULL EASY EDGY EPIC EVEN EVIL FAIR FAKE FAST
+FAUX FINE FIRM FLAT FOND FOUL FREE FULL GAME GLAD GLIB GLUM GOOD GORY GRIM HALE HALF HARD HAZY HIGH
+HOLY HUGE IDLE IFFY INKY JUST KEEN KIND LACY LAME LANK LAST LATE LAZY LEFT LONE LONG LOST LOUD LUSH
+MAIN MALE MEAN MEEK MILD MUTE NEAR NEAT NEXT NICE NOSY NUDE NULL NUMB OILY OKAY OPEN ORAL OVAL PERT
+POOR POSH PRIM PUNY PURE RACY RANK RAPT RARE RASH REAL RICH RIFE RIPE ROSY RUDE SAFE SAME SANE SERE
+SICK SLIM SLOW SMUG SNUG SOFT SORE SOUR SPRY SURE TALL TAUT THIN TIDY TINY TORN TRUE UGLY VAIN VAST
+VILE VOID WARM WARY WAVY WEAK WIDE WILD WILY WIRY WISE WORN ZANY
 ACUTE AGILE ALERT ALIKE ALIVE ALOOF AMPLE ANGRY AWARE AWFUL BASIC BLANK BLEAK BLIND BLUNT BRASH
 BRAVE BRIEF BRISK BROAD BULKY BURLY CHEAP CIVIL CLEAN CLEAR CLOSE CRISP CRUDE CRUEL CURLY DENSE
 DIRTY DIZZY DUSTY EAGER EARLY EERIE ELITE EMPTY EQUAL EXACT FAINT FALSE FANCY FATAL FIERY FINAL
@@ -253,41 +259,45 @@ UNHAPPY UNKNOWN UNLUCKY UNTAMED UNUSUAL UPRIGHT USELESS VALIANT VARIANT VERBOSE 
 VIRTUAL VISIBLE WARLIKE WAYWARD WEALTHY WESTERN WILLING WISHFUL WISTFUL WORLDLY YAWNING ZEALOUS
 
 [sundry]
-AGE AGO ALL AND ANY ART AWE BUT CUE DAY DIN DOT DUO EGO ELF ERA EVE FAD FEE FIB FOR GAG GAP GAS GEM
-GOD HER HIM HIS HOW HUB INK ION IRE ITS JOB JOY KIN KIT LAW LOT MAP MAY MOB MUD NIL NOR NOT NOW ODE
-OFF OIL ONE ORB ORE OUR OUT PAD PAR PUN RAG RIM RUT SHE SIN SIX SOD SUM TAB TAR TAX TEN THE TON TOO
-TOY TWO WAD WAR WAX WEB WHO WHY WOE YEN YES YET YOU
-ACID ACRE AREA ARMY ATOM AURA BAIL BAIT BALE BALL BANE BANG BEAD BEAM BIAS BILL BLOB BLOT BLUR BOND
-BOOK BOOM BOON BOUT BRIM BULK BUMP CAGE CARD CASE CASH CENT CLAN CLAY CLOD CLUE COAL CODE COIN CORD
-CORE CORK COST CREW CUBE CULT DATA DAWN DECK DEED DIAL DICE DIET DIME DIRT DISC DOLL DOOM DOSE DOWN
-DUEL DUSK DUST DUTY EAST ECHO EDGE EXAM EXIT FACT FAME FATE FEAR FEAT FEUD FILM FIRE FIVE FLAG FLAW
-FOAM FONT FORM FOUR FUEL FUND FUSS GAME GANG GATE GIFT GLEE GLUE GOAL GOLF GRAM GRID GRIT HALO HEAP
-HELL HINT HOAX HOLE HOOP HOUR HULL HUMP ICON IDEA IDOL INCH ITEM JOKE KEEL KILN KNOB KNOT LACE LACK
-LAVA LENS LIFE LINE LINK LIST LOOP LOOT LORE LOSS LUCK LUMP MAIL MARK MASS MAST MEMO MENU MESH MESS
-MILE MIME MIND MODE MOOD MOON MYTH NAME NEWS NINE NODE NOON NORM OATH OMEN ONCE PACT PAIN PAIR PANE
-PANG PART PAST PAWN PEAT PERK PEST PILE PILL PINT PIPE PITY PLEA PLOY POEM POLL POMP POST PREY PROP
-PUFF PULP QUIP QUIZ RAIL RAMP RIOT RISK RITE ROLE ROOF ROTA RUNE RUNG RUSE SAGA SAKE SALE SAND SCAR
-SEAM SECT SELF SHOW SIDE SIGN SILK SILT SIZE SLAB SLOT SOIL SOOT SOUL SPAN SPOT SPUR STAR STUB SURF
-TACT TALE TAPE TASK TEAM TENT TERM TEXT TIDE TIER TILE TILL TIME TOLL TOME TUBE TYPE UNIT VERB VETO
-VIAL VIEW VOLT WAGE WALL WAND WATT WEEK WEST WHIM WICK WOOL WORD YARN YEAR YOKE ZEAL ZERO ZEST ZINC
-ZONE
-ABYSS ALARM ALBUM ALIBI ALTAR ANGEL ANGER ANGLE ARRAY ARROW ASSET ATLAS AWARD BADGE BATCH BLISS
-BLOCK BOARD BONUS BRAND BRASS BRICK BRINK BUNCH CABLE CAMEO CARGO CAUSE CHALK CHAOS CHARM CHART
-CHESS CHUNK CLASS CLOTH COMET CRAFT CRAZE CREED CREST CRIME CROWD CURSE CURVE DEPTH DIARY DIGIT
-DOUBT DOZEN DRAFT DRAMA DREAD EARTH EIGHT EMBER ENTRY EPOCH ERROR ESSAY EVENT FABLE FAIRY FAITH
-FAULT FENCE FEVER FIBRE FLAIR FLAME FLINT FLOCK FLOOR FLUKE FOCUS FOLLY FORCE FORUM FRAME FRAUD
-FRONT FROTH GHOST GLOBE GLOOM GLORY GRACE GRADE GRAPH GREED GRIEF GROUP GUILE GUILT HABIT HASTE
-HEIST HOBBY HUNCH IDIOM IMAGE INDEX IRONY ISSUE JEWEL LABEL LAPSE LAYER LEDGE LIMIT LOGIC MAGIC
-MATCH MAXIM MEDAL MERCY MERIT METAL METRE MIRTH MONEY MONTH MOTOR MOTTO MOULD NIGHT NOISE NORTH
-NOTCH ORBIT ORDER OUNCE PANEL PANIC PAPER PARTY PASTE PATCH PEACE PEARL PEDAL PENNY PERIL PHASE
-PHONE PHOTO PIECE PIVOT PLACE PLANK PLUME POUCH POWER PRANK PRESS PRICE PRIDE PRINT PRISM PROOF
-PROSE PULSE PURSE QUEST QUEUE QUIRK QUOTA RADAR RANGE RATIO REIGN RELIC RHYME ROUTE SCENE SCENT
-SCOPE SCORE SCRAP SENSE SEVEN SHADE SHAFT SHAME SHAPE SHARD SHELL SHOCK SIEGE SIGHT SKILL SLATE
-SLIME SMOKE SOUND SOUTH SPACE SPARK SPEED SPIKE SPIRE SPITE SPOKE SPOOL SPORT SPOUT SQUAD STAFF
-STAGE STAIR STAKE STATE STEAM STEEL STILE STOCK STONE STORY STRAP STRIP STUMP STYLE SUITE SWARM
-THEME THING THREE TITLE TOKEN TOPIC TRAIT TREND TRIAL TRIBE TRICE TRICK TROOP TRUCE TRUTH TWEED
-TWINE UNION UNITY VALUE VALVE VERSE VIDEO VIGIL VOICE VOWEL WAGER WHEEL WIDTH WORLD WORTH WOUND
-WRATH
+AGE AGO AND ANY ARC ART AWE BUT CUE DAY DOT DUD DUO EGO EON ERA EVE FAD FEE FIB FOR GAP GAS GEL GEM
+GOD HER HIM HIS HOW HUB ILK INK ION IRE ITS JOB JOY KIN KIT LAW LOT MAP MAY MOD MUD NIL NOR NOT NOW
+NUB ODE OIL ONE ORB ORE OUR OUT PAR PEP PUN RAG RIM SHE SIX TAB TAD TAR TAT TAX TEN THE TIC TON TOO
+TOY TWO VIM WAR WAX WEB WHO WHY WOE YES YET YOU
+ACID ACRE ALSO AREA ARMY ATOM AURA AWAY AXIS AXLE BAIL BAIT BALE BALL BANE BANG BARB BEAD BEAM BIAS
+BILL BLOB BLOT BLUR BOND BOOK BOOM BOON BOTH BOUT BRIM BULK BUMP CAGE CARD CASE CASH CENT CLAN CLAY
+CLOD CLOT CLUE COAL CODE COIN CORD CORE COST CREW CUBE CULT CUSP DATA DAWN DAZE DECK DEED DIAL DIET
+DIME DINT DIRT DISC DOLL DOSE DOWN DRAM DUCT DUEL DUSK DUST DUTY EACH EAST ECHO EDGE ELSE EVER EXAM
+EXIT FACT FAME FATE FEAR FEAT FEUD FILM FIRE FIVE FLAG FLAK FLAW FLUX FOAM FONT FORM FOUR FRAY FROM
+FUEL FUND FUSS GAIT GALA GALL GANG GATE GIFT GIST GLEE GLUE GLUT GOAL GOLF GORE GOUT GRAM GRID GRIT
+HALO HEAP HELL HERD HERE HILT HINT HOAX HOLE HOOP HOUR HULL HUMP HUNK HYPE ICON IDEA IDOL INCH INTO
+ITEM JINX JOKE KEEL KILN KINK KNOB KNOT LACE LACK LAVA LESS LEVY LIEN LIFE LILT LINE LINK LINT LISP
+LIST LOOP LOOT LORE LOSS LUCK LUMP MAIL MANY MARK MASS MAST MEMO MENU MESH MESS MILE MIME MIND MODE
+MOOD MOON MORE MOST MUCH MYTH NAME NEWS NINE NODE NONE NOON NORM OATH OMEN ONCE ONLY ONTO OPAL OVER
+PACT PAIN PAIR PALL PANE PART PAST PAWN PEAT PERK PEST PILE PILL PINT PIPE PITH PITY PLEA PLOY POCK
+POEM POLL POMP POST PREY PROP PROW PULP QUIP QUIZ RAIL RAMP REIN RIFT RISK RITE ROLE ROOF ROTA RUNE
+RUNG RUSE SAGA SAKE SALE SAND SCAB SCAR SCUM SEAM SECT SELF SHOW SIDE SIGN SILK SILL SILT SIZE SLAB
+SLAT SLOT SOIL SOME SOON SOOT SOUL SPAM SPAN SPAT SPOT STAR STUD SUCH SUDS SURF TACT TALE TANG TAPE
+TASK TEAM TENT TERM TEXT THAN THAT THEM THEN THEY THIS THUS TIDE TIER TILE TILL TIME TOLL TOME TUBE
+TYPE UNIT UNTO UPON VANE VERB VERY VETO VIEW VOLT WAGE WALL WARE WART WATT WEEK WEFT WELT WERE WEST
+WHAT WHEN WHIM WHOM WILL WISP WITH WOOL WORD YARN YEAR YOGA YOKE YORE YOUR ZEAL ZERO ZEST ZINC ZONE
+ABOUT ABOVE ABYSS AFTER AGAIN ALARM ALBUM ALIBI ALONG ALTAR AMONG ANGEL ANGER ANGLE ARRAY ARROW
+ASSET ATLAS AWARD BADGE BATCH BEING BELOW BLISS BLOCK BOARD BONUS BRAND BRASS BRICK BRINK BUNCH
+CABLE CAMEO CARGO CAUSE CHALK CHAOS CHARM CHART CHESS CHUNK CLASS CLOTH COMET COULD CRAFT CRAZE
+CREED CREST CRIME CROWD CURSE CURVE DEPTH DIARY DIGIT DOUBT DOZEN DRAFT DRAMA DREAD EARTH EIGHT
+EMBER ENTRY EPOCH ERROR ESSAY EVENT EVERY FABLE FAIRY FAITH FAULT FENCE FEVER FIBRE FIRST FLAIR
+FLAME FLINT FLOCK FLOOR FLUKE FOCUS FOLLY FORCE FORUM FRAME FRAUD FRONT FROTH GHOST GLOBE GLOOM
+GLORY GRACE GRADE GRAPH GREED GRIEF GROUP GUILE GUILT HABIT HASTE HEIST HOBBY HUNCH IDIOM IMAGE
+INDEX IRONY ISSUE JEWEL LABEL LAPSE LATER LAYER LEAST LEDGE LIMIT LOGIC MAGIC MATCH MAXIM MEDAL
+MERCY MERIT METAL METRE MIGHT MIRTH MONEY MONTH MOTOR MOTTO MOULD NEVER NIGHT NOISE NORTH NOTCH
+OFTEN ORBIT ORDER OTHER OUNCE PANEL PANIC PAPER PARTY PASTE PATCH PEACE PEARL PEDAL PENNY PERIL
+PHASE PHONE PHOTO PIECE PIVOT PLACE PLANK PLUME POUCH POWER PRANK PRESS PRICE PRIDE PRINT PRISM
+PROOF PROSE PULSE PURSE QUEST QUEUE QUIRK QUOTA RADAR RANGE RATIO REIGN RELIC RHYME ROUTE SCENE
+SCENT SCOPE SCORE SCRAP SENSE SEVEN SHADE SHAFT SHAME SHAPE SHARD SHELL SHOCK SIEGE SIGHT SINCE
+SKILL SLATE SLIME SMOKE SOUND SOUTH SPACE SPARK SPEED SPIKE SPIRE SPITE SPOKE SPOOL SPORT SPOUT
+SQUAD STAFF STAGE STAIR STAKE STATE STEAM STEEL STILE STOCK STONE STORY STRAP STRIP STUMP STYLE
+SUITE SWARM THEIR THEME THERE THESE THING THOSE THREE TITLE TOKEN TOPIC TRAIT TREND TRIAL TRIBE
+TRICE TRICK TROOP TRUCE TRUTH TWEED TWINE UNDER UNION UNITY UNTIL VALUE VALVE VERSE VIDEO VIGIL
+VOICE VOWEL WAGER WHEEL WHERE WHICH WHILE WIDTH WORLD WORTH WOULD WOUND WRATH
 ABSENCE ACCOUNT ADDRESS ALMANAC ANAGRAM ANGUISH ANTIQUE APOLOGY ARTICLE BALANCE BALLOON BARGAIN
 BATTERY BEDTIME BENEFIT BEQUEST BLUNDER BOOKEND BOOKLET BRAVADO CAUTION CENTURY CHAPTER CHARITY
 CHARTER CHIMNEY COMMENT COMPANY CONTEST CONTEXT COUNCIL COURAGE CULTURE CUSTODY CUTTING DAYTIME

@@ -1,0 +1,166 @@
+// A finished crossword, and the one way to alter it.
+import json { Json }
+import ./lexicon
+import ./shape { Shape, Slot, Square, is_run }
+
+type Letters = Map<Square, Ascii>
+
+// A word in its place.
+pub data Entry { slot: Slot, word: Text }
+pub Entry is Json
+
+// Each square holds one letter, so two words can't disagree where they cross.
+pub type Grid {
+  pub readonly shape: Frozen<Shape>,
+  letters: Letters,
+  pub readonly entries: List<Entry>,
+}
+  claim @entries == read_entries(@shape, @letters)
+  // The grid contains only listed words, and none of them twice.
+  claim is_sound(@entries)
+
+pub type Refusal =
+  | no_such_slot
+  | wrong_length
+  | unchanged
+  // These entries would not be listed words.
+  | unlisted(List<Entry>)
+  | repeated(Text)
+
+fn letter_in(letters: Letters, square: Square) -> Ascii { letters.get(square) else ' ' }
+
+fn spell(letters: Letters, slot: Slot) -> Text {
+  claim result.size == slot.length
+  claim every steps in 0..slot.length { result[steps] == letter_in(letters, slot.square(steps)) }
+
+  var word = ""
+  for steps in 0..slot.length { word.push(letter_in(letters, slot.square(steps))) }
+  word
+}
+
+// It's none if the word has a character that no square could hold.
+fn written(before: Letters, entry: Entry) -> Letters? {
+  require entry.word.size == entry.slot.length
+  claim (result is not none) == every byte in entry.word.bytes { byte < 128 }
+  claim if result is some(after) {
+    spell(after, entry.slot) == entry.word and agree_outside(entry.slot, before, after)
+  }
+
+  var letters = copy before
+  for steps, byte in entry.word.bytes {
+    invariant agree_outside(entry.slot, before, letters)
+    invariant every done in 0..steps {
+      letter_in(letters, entry.slot.square(done)) == entry.word[done]
+    }
+
+    letters[entry.slot.square(steps)] = try Ascii.of(byte)
+  }
+
+  letters
+}
+
+spec fn agree_outside(slot: Slot, before: Letters, after: Letters) -> Bool {
+  every square: Square {
+    slot.covers(square) or letter_in(after, square) == letter_in(before, square)
+  }
+}
+
+fn read_entries(shape: Shape, letters: Letters) -> List<Entry> {
+  shape.slots.map(slot => Entry { slot, word: spell(letters, slot) })
+}
+
+fn is_sound(entries: [Entry]) -> Bool {
+  every later in 0..entries.size {
+    lexicon.is_listed(entries[later].word)
+      and every earlier in 0..later { entries[earlier].word != entries[later].word }
+  }
+}
+
+fn fault_in(entries: [Entry]) -> Refusal? {
+  claim (result is none) == is_sound(entries)
+
+  unlisted = entries.filter(entry => not lexicon.is_listed(entry.word))
+  if not unlisted.is_empty() { return :unlisted(unlisted) }
+  for later, entry in entries {
+    if entries[..later].any(earlier => earlier.word == entry.word) { return :repeated(entry.word) }
+  }
+
+  none
+}
+
+// Reads a picture in which '#' is a black square. It's none unless the crossword is sound.
+pub fn Grid.of(rows: [Str]) -> Grid? {
+  shape = try Shape.of(rows)
+  var letters = Letters()
+  for square in shape.open_squares {
+    letters[square] = try Ascii.of(rows[square.row][square.column])
+  }
+
+  entries = read_entries(shape, letters)
+  if fault_in(entries) is not none { return none }
+  Grid { shape: Frozen.of(shape), letters, entries }
+}
+
+pub fn Grid.letter_at(self, square: Square) -> Ascii { letter_in(@letters, square) }
+
+pub fn Grid.word_at(self, slot: Slot) -> Text { spell(@letters, slot) }
+
+// Writes a word over the one in its slot. Where that alters a crossing letter, the crossing word
+// changes too, and has to be a listed word afterward.
+pub fn Grid.with_entry(self, entry: Entry) -> Grid fails Refusal {
+  claim if succeeds { is_change(self, entry, result) }
+
+  // No legal change is refused.
+  claim every after: Grid {
+    if is_change(self, entry, after) { succeeds }
+  }
+
+  slot = entry.slot
+  if not @shape.slots.has(slot) { fail Refusal.no_such_slot }
+  if entry.word.size != slot.length { fail Refusal.wrong_length }
+  if entry.word == @word_at(slot) { fail Refusal.unchanged }
+  if not lexicon.is_listed(entry.word) { fail Refusal.unlisted([entry]) }
+
+  letters = written(@letters, entry) else fail Refusal.unlisted([entry])
+  entries = read_entries(@shape, letters)
+  prove every after: Grid {
+    if is_change(self, entry, after) { after.entries == entries }
+  } by {
+    one_outcome(@shape, slot, @letters, letters, after.letters)
+  }
+
+  if fault_in(entries) is some(fault) { fail fault }
+  Grid { shape: @shape, letters, entries }
+}
+
+// What a legal change is: one slot gets a new word, and no square outside that slot is touched.
+// Both grids are sound, because every Grid is.
+pub spec fn is_change(before: Grid, entry: Entry, after: Grid) -> Bool {
+  after.shape == before.shape
+    and before.shape.slots.has(entry.slot)
+    and before.word_at(entry.slot) != entry.word
+    and after.word_at(entry.slot) == entry.word
+    and agree_outside(entry.slot, before.letters, after.letters)
+}
+
+// However a grid was arrived at, nobody can read an unlisted word in it, across or down.
+pub proof fn only_listed_words(grid: Grid, slot: Slot) {
+  require is_run(grid.shape.open_squares, slot)
+  claim lexicon.is_listed(grid.word_at(slot))
+}
+
+// There's only one way to write a word into a slot.
+proof fn one_outcome(shape: Shape, slot: Slot, before: Letters, one: Letters, other: Letters) {
+  require spell(one, slot) == spell(other, slot)
+  require agree_outside(slot, before, one) and agree_outside(slot, before, other)
+  claim read_entries(shape, one) == read_entries(shape, other)
+
+  prove every square: Square { letter_in(one, square) == letter_in(other, square) } by {
+    if slot.covers(square) {
+      spec steps = square.row - slot.row + square.column - slot.column
+      prove slot.square(steps) == square and spell(one, slot)[steps] == spell(other, slot)[steps]
+    }
+  }
+
+  prove every each_slot in shape.slots { spell(one, each_slot) == spell(other, each_slot) }
+}
