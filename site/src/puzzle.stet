@@ -1,0 +1,46 @@
+// A crossword, and a book that disagrees with it but can be satisfied.
+import ./grid { Entry, Grid }
+import ./statement { Statement }
+import ./trail { Trail }
+
+pub type Puzzle {
+  pub readonly book: List<Statement>,
+  // This leads from the crossword as it was found to the one that the book was written from.
+  pub readonly route: Trail,
+}
+  claim every statement in @book { statement.holds(@route.latest()) }
+  claim @book.count(statement => not statement.holds(@route.start())) >= 3
+
+const min_false_at_start = 3
+
+pub fn Puzzle.of(book: [Statement], route: Trail) -> Puzzle? {
+  claim if result is some(puzzle) { puzzle.book == book and puzzle.route == route }
+
+  if not agrees(book, route.latest()) { return none }
+  if count_false(book, route.start()) < min_false_at_start { return none }
+  Puzzle { book, route }
+}
+
+pub fn Puzzle.start(self) -> read Grid { @route.start() }
+
+// How many changes are known to be enough. There may be a shorter way.
+pub fn Puzzle.par(self) -> Int { @route.changes.size }
+
+// This is what it takes to win.
+pub fn agrees(book: [Statement], grid: Grid) -> Bool {
+  claim result == every statement in book { statement.holds(grid) }
+
+  book.all(statement => statement.check(grid).is_true)
+}
+
+pub fn count_false(book: [Statement], grid: Grid) -> Int {
+  claim result == book.count(statement => not statement.holds(grid))
+
+  book.count(statement => not statement.check(grid).is_true)
+}
+
+// Nobody is handed a puzzle that's won already, or one that's out of reach.
+pub proof fn is_worth_playing(puzzle: Puzzle) {
+  claim not agrees(puzzle.book, puzzle.start())
+  claim agrees(puzzle.book, puzzle.route.latest()) and puzzle.par() >= 1
+}
