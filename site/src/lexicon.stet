@@ -26,8 +26,11 @@ pub const subjects: List<Tag> = Tag.all.filter(tag => tag is not :action | :qual
 const source: [u8] = embed "words.txt"
 const tags_by_word: Map<Text, List<Tag>> = parse(source.utf8() else panic("words.txt isn't text"))
 
-// Every listed word, in alphabetical order.
-pub const words: List<Text> = tags_by_word.keys().sorted()
+const max_length = 7
+
+const words_by_length: List<List<Text>> = List.filled_by(max_length + 1, length => {
+  tags_by_word.keys().filter(word => word.size == length).sorted()
+})
 
 fn parse(text: Str) -> Map<Text, List<Tag>> {
   var found = Map<Text, List<Tag>>(), tag = Tag.sundry
@@ -51,3 +54,8 @@ pub fn tags_of(word: Str) -> List<Tag> { tags_by_word.get(word) else [] }
 pub fn has_tag(word: Str, tag: Tag) -> Bool {
   tags_by_word.get(word) is some(tags) and tags.has(tag)
 }
+
+// These are in alphabetical order.
+pub fn words_of_length(length: Int) -> [Text] { words_by_length[length] }
+
+pub fn has_subject(word: Str) -> Bool { subjects.any(tag => has_tag(word, tag)) }

@@ -13,7 +13,7 @@ test "only the words in the list are listed" {
 }
 
 test "every word is in capitals, has a length that the grids use, and has each tag once" {
-  for word in words {
+  for word, _ in tags_by_word {
     expect word.size is 3 | 4 | 5 | 7
     expect word.bytes.all(letter => letter is 'A'..='Z')
     expect Set.of(tags_of(word)).size == tags_of(word).size
@@ -21,7 +21,7 @@ test "every word is in capitals, has a length that the grids use, and has each t
 }
 
 test "a word with a subject has none of the leftover tags" {
-  for word in words {
+  for word, _ in tags_by_word {
     expect tags_of(word).size == 1 or tags_of(word).all(tag => subjects.has(tag))
   }
 }

@@ -259,10 +259,10 @@ UNHAPPY UNKNOWN UNLUCKY UNTAMED UNUSUAL UPRIGHT USELESS VALIANT VARIANT VERBOSE 
 VIRTUAL VISIBLE WARLIKE WAYWARD WEALTHY WESTERN WILLING WISHFUL WISTFUL WORLDLY YAWNING ZEALOUS
 
 [sundry]
-AGE AGO AND ANY ARC ART AWE BUT CUE DAY DOT DUD DUO EGO EON ERA EVE FAD FEE FIB FOR GAP GAS GEL GEM
-GOD HER HIM HIS HOW HUB ILK INK ION IRE ITS JOB JOY KIN KIT LAW LOT MAP MAY MOD MUD NIL NOR NOT NOW
-NUB ODE OIL ONE ORB ORE OUR OUT PAR PEP PUN RAG RIM SHE SIX TAB TAD TAR TAT TAX TEN THE TIC TON TOO
-TOY TWO VIM WAR WAX WEB WHO WHY WOE YES YET YOU
+AGE AGO AND ANY ARC ART AWE BUT CUD CUE DAY DOT DUD DUO EGO EON ERA EVE FAD FEE FIB FOR GAP GAS GEL
+GEM GOD HER HIM HIS HOW HUB ILK INK ION IRE ITS JOB JOY KIN KIT LAW LOT MAP MAY MOD MUD NIL NOR NOT
+NOW NUB ODE OIL ONE ORB ORE OUR OUT PAR PEP PUN RAG RIM SHE SIX TAB TAD TAR TAT TAX TEN THE TIC TON
+TOO TOY TWO VIM WAR WAX WEB WHO WHY WOE YES YET YOU
 ACID ACRE ALSO AREA ARMY ATOM AURA AWAY AXIS AXLE BAIL BAIT BALE BALL BANE BANG BARB BEAD BEAM BIAS
 BILL BLOB BLOT BLUR BOND BOOK BOOM BOON BOTH BOUT BRIM BULK BUMP CAGE CARD CASE CASH CENT CLAN CLAY
 CLOD CLOT CLUE COAL CODE COIN CORD CORE COST CREW CUBE CULT CUSP DATA DAWN DAZE DECK DEED DIAL DIET
