@@ -1,0 +1,134 @@
+// Puts the book's claims, the findings about them and the grid's refusals into English.
+import ./grid { Entry, Grid, Refusal }
+import ./lexicon { Tag }
+import ./shape { Shape }
+import ./statement { Finding, Statement }
+
+// A claim, as the historian printed it.
+pub fn sentence(statement: Statement, shape: Shape) -> Text {
+  match statement {
+    :letter_count(letter, 0) => "The letter {Char(letter)} was entirely unknown."
+    :letter_count(letter, 1) => "There was exactly one {Char(letter)}."
+    :letter_count(letter, count) => "There were exactly {spelled(count)} {Char(letter)}s."
+    :outnumbers(more, fewer) =>
+      "The letter {Char(more)} was commoner than the letter {Char(fewer)}."
+    :vowels_in(region, count) =>
+      "{exactly(count, "vowel", "vowels")} had settled in the {region.name}."
+    :initial_count(letter, count) => "{exactly(count, "word", "words")} began with {Char(letter)}."
+    :doubled_count(count) => "{exactly(count, "word", "words")} stooped to a double letter."
+    :tag_count(tag, count) => "{exactly(count, tag.noun, tag.plural)} took part."
+    :none_in(tag, region) => "No {tag.noun} {verb_for(tag)} in the {region.name}."
+    :some_in(tag, region) => "At least one {tag.noun} {verb_for(tag)} in the {region.name}."
+    :tag_at(tag, slot) => "{shape.name_of(slot)} was, beyond question, {with_article(tag)}."
+    :crossing(one, other) if one == other => "Two {one.plural} crossed paths."
+    :crossing(one, other) => "{capitalised(with_article(one))} crossed {with_article(other)}."
+    :longest_last => "The longest word came last alphabetically."
+    :longest_first => "The longest word came first alphabetically."
+    :in_order(direction) => "The {direction.label} words ran in alphabetical order."
+  }
+}
+
+table verb_for(tag: Tag) -> Str {
+  :animal    => "stood"
+  :plant     => "grew"
+  :food      => "was served"
+  :clothing  => "was worn"
+  :tool      => "was used"
+  :household => "was kept"
+  :place     => "lay"
+  :person    => "lived"
+  :colour    => "was seen"
+  :music     => "was heard"
+  :vehicle   => "was left"
+  else       => "was recorded"
+}
+
+// What the grid has to say for itself, as a note under the claim.
+pub fn remark(statement: Statement, finding: Finding, grid: Grid) -> Text {
+  words = finding.entries.map(entry => entry.word)
+  match statement {
+    :letter_count(_, _) | :vowels_in(_, _) => "The grid has {spelled(finding.squares.size)}."
+    :outnumbers(more, fewer) => {
+      many = finding.squares.count(square => grid.letter_at(square) == more)
+      "{Char(more)} has {spelled(many)} and {Char(fewer)} has {spelled(finding.squares.size - many)}."
+    }
+    :initial_count(_, _)
+        | :doubled_count(_)
+        | :tag_count(_, _)
+        | :none_in(_, _)
+        | :some_in(_, _) => {
+      if words.is_empty() { return "The grid has none." }
+      "The grid has {spelled(words.size)}: {series(words)}."
+    }
+    :tag_at(_, _) => "It is {series(words)}."
+    :crossing(_, _) => crossing_remark(finding.is_true, words)
+    :longest_last => longest_remark(words, "after")
+    :longest_first => longest_remark(words, "before")
+    :in_order(_) => "They run {words.join(", ")}."
+  }
+}
+
+fn crossing_remark(is_true: Bool, words: [Text]) -> Text {
+  if is_true { return "{words.join(" crosses ")}." }
+  match words {
+    [] => "The grid has neither."
+    [word] => "The grid has only {word}."
+    else => "The grid has {series(words)}, but no such crossing."
+  }
+}
+
+// The first of `words` is the longest, and the rest are on the wrong side of it.
+fn longest_remark(words: [Text], side: Str) -> Text {
+  match words {
+    [] => "The grid has no words."
+    [longest] => "Nothing comes {side} {longest}."
+    [longest, rival] => "{rival} comes {side} {longest}."
+    [longest, ..] => "{series(words[1..])} come {side} {longest}."
+  }
+}
+
+// Why `change` can't be made.
+pub fn objection(refusal: Refusal, change: Entry, shape: Shape) -> Text {
+  match refusal {
+    :no_such_slot => "This crossword has no such place for a word."
+    :wrong_length => "{shape.name_of(change.slot)} needs {spelled(change.slot.length)} letters."
+    :unchanged => "{change.word} is there already."
+    :repeated(word) => "{word} would be in the grid twice."
+    :unlisted(entries) if entries.has(change) => "{change.word} isn’t in the word list."
+    :unlisted(entries) => {
+      "{change.word} would make {series(entries.map(entry => "{shape.name_of(entry.slot)} read {entry.word}"))}."
+    }
+  }
+}
+
+const small_numbers: List<Str> = [
+  "none", "one", "two", "three", "four", "five", "six", "seven", "eight", "nine", "ten", "eleven",
+  "twelve",
+]
+
+pub fn spelled(count: Int) -> Text {
+  if small_numbers.get(count) is some(name) { name } else { "{count}" }
+}
+
+fn exactly(count: Int, noun: Str, plural: Str) -> Text {
+  match count {
+    0 => "No {noun}"
+    1 => "Exactly one {noun}"
+    else => "Exactly {spelled(count)} {plural}"
+  }
+}
+
+fn with_article(tag: Tag) -> Text {
+  if tag is :animal | :action { "an {tag.noun}" } else { "a {tag.noun}" }
+}
+
+pub fn capitalised(text: Str) -> Text {
+  first = text.first_chars(1)
+  first.upper_ascii() + text[first.size..]
+}
+
+// Joins items as in "A, B and C".
+pub fn series(items: [Text]) -> Text {
+  if items.size < 2 { return items.join("") }
+  "{items[..items.size - 1].join(", ")} and {items[items.size - 1]}"
+}

@@ -1,0 +1,63 @@
+import ./samples { entry_in, grid_of, sample_rows, slot_named }
+
+// A claim about the sample crossword, and then the note under it.
+fn printed(statement: Statement) -> Text {
+  grid = grid_of(sample_rows)
+  "{sentence(statement, grid.shape)} {remark(statement, statement.check(grid), grid)}"
+}
+
+test "claims about letters" {
+  expect printed(:letter_count('E', 4)) == "There were exactly four Es. The grid has six."
+  expect printed(:letter_count('S', 1)) == "There was exactly one S. The grid has none."
+  expect printed(:letter_count('T', 0)) == "The letter T was entirely unknown. The grid has one."
+  expect printed(:outnumbers('A', 'E'))
+    == "The letter A was commoner than the letter E. A has three and E has six."
+  expect printed(:vowels_in(:south, 1))
+    == "Exactly one vowel had settled in the south. The grid has four."
+  expect printed(:initial_count('P', 3))
+    == "Exactly three words began with P. The grid has two: PALE and PEAR."
+  expect printed(:doubled_count(0))
+    == "No word stooped to a double letter. The grid has two: CREEP and EEL."
+}
+
+test "claims about tags" {
+  slot = slot_named(grid_of(sample_rows), "2 Down")
+  expect printed(:tag_count(:person, 2)) == "Exactly two people took part. The grid has none."
+  expect printed(:none_in(:animal, :north))
+    == "No animal stood in the north. The grid has one: CAT."
+  expect printed(:some_in(:plant, :west))
+    == "At least one plant grew in the west. The grid has one: PEAR."
+  expect printed(:tag_at(:animal, slot)) == "2 Down was, beyond question, an animal. It is TOE."
+}
+
+test "claims about crossings" {
+  expect printed(:crossing(:animal, :body)) == "An animal crossed a body part. CAT crosses TOE."
+  expect printed(:crossing(:tool, :colour)) == "A tool crossed a colour. The grid has neither."
+  expect printed(:crossing(:tool, :plant)) == "A tool crossed a plant. The grid has only PEAR."
+  expect printed(:crossing(:animal, :animal))
+    == "Two animals crossed paths. The grid has CAT and EEL, but no such crossing."
+}
+
+test "claims about the alphabet" {
+  expect printed(:longest_first)
+    == "The longest word came first alphabetically. CAT comes before CREEP."
+  expect printed(:longest_last)
+    == "The longest word came last alphabetically. TOE, PALE, EEL and PEAR come after CREEP."
+  expect longest_remark(["ZEBRA"], "after") == "Nothing comes after ZEBRA."
+  expect printed(:in_order(:down))
+    == "The Down words ran in alphabetical order. They run CREEP, TOE, PALE."
+}
+
+fn objection_to(word: Str) -> Text {
+  grid = grid_of(sample_rows)
+  change = entry_in(grid, "1 Across", word)
+  _ = grid.with_entry(change) catch refusal { return objection(refusal, change, grid.shape) }
+  "none"
+}
+
+test "a refusal says what's in the way" {
+  expect objection_to("BAG") == "BAG would make 1 Down read BREEP and 2 Down read GOE."
+  expect objection_to("CXT") == "CXT isn’t in the word list."
+  expect objection_to("COAT") == "1 Across needs three letters."
+  expect objection_to("CAT") == "CAT is there already."
+}
