@@ -8,7 +8,7 @@ pub const sample_rows: List<Str> = ["CAT#P", "R#O#A", "E#EEL", "E###E", "PEAR#"]
 pub fn grid_of(rows: [Str]) -> Grid { Grid.of(rows) else panic("the sample isn't sound") }
 
 pub fn slot_named(grid: Grid, name: Str) -> Slot {
-  grid.shape.slots.first_where(slot => grid.shape.name_of(slot) == name) else panic("no such slot")
+  grid.shape.slot_named(name) else panic("no such slot")
 }
 
 pub fn entry_in(grid: Grid, name: Str, word: Str) -> Entry {

@@ -101,6 +101,10 @@ pub fn Shape.name_of(self, slot: Slot) -> Text {
   "{number} {slot.direction.label}"
 }
 
+pub fn Shape.slot_named(self, name: Str) -> Slot? {
+  @slots.first_where(slot => @name_of(slot) == name)
+}
+
 // The slots as a newspaper lists them, with those that go across first.
 pub fn Shape.slots_in_print_order(self) -> List<Slot> {
   @slots.sorted_by(slot => Int(slot.direction))

@@ -1,0 +1,63 @@
+// The book's table of contents: eight chapters, and then a great many appendices.
+import random
+import ./chapters { Chapter, chapters }
+import ./historian
+
+pub const chapter_count = 8
+pub const appendix_count = 9999
+
+pub type ChapterNumber = Int where 1 <= it <= chapter_count
+pub type AppendixNumber = Int where 1 <= it <= appendix_count
+pub type Part = chapter(ChapterNumber) | appendix(AppendixNumber)
+
+const numerals: List<Str> = ["I", "II", "III", "IV", "V", "VI", "VII", "VIII"]
+
+pub fn Part.heading(self) -> Text {
+  match self {
+    :chapter(number) => "Chapter {numerals[number - 1]}"
+    :appendix(number) => "Appendix {number}"
+  }
+}
+
+pub fn Part.next(self) -> Part {
+  match self {
+    :chapter(number) if number < chapter_count => :chapter(number + 1)
+    :appendix(number) if number < appendix_count => :appendix(number + 1)
+    else => :appendix(1)
+  }
+}
+
+pub fn Part.open(self) -> Chapter {
+  match self {
+    :chapter(number) => chapters[number - 1]
+    :appendix(number) => appendix(number)
+  }
+}
+
+const provenances: List<Str> = [
+  "Allotment", "Barber’s", "Bus-Shelter", "Canteen", "Coal-Shed", "Dowager’s", "Ferry",
+  "Laundrette", "Left-Luggage", "Night-Porter’s", "Pavilion", "Picnic", "Signal-Box", "Staff-Room",
+  "Tea-Room",
+]
+
+const relics: List<Str> = [
+  "Codex", "Cutting", "Folio", "Fragment", "Grid", "Leaf", "Remnant", "Scroll",
+]
+
+const openings: List<Str> = [
+  "I have this on the best authority, namely my own.",
+  "The original was offered to me for study, but I did not wish to be influenced.",
+  "It was described to me over the telephone, on a very good line.",
+  "My notes on this specimen were lost, and are all the more reliable for it.",
+  "The following has been disputed only by people who have seen it.",
+  "A glance at the envelope told me everything.",
+]
+
+fn appendix(number: AppendixNumber) -> Chapter {
+  var rng = random.stream(number, 1)
+  Chapter {
+    title: "The {provenances[rng.below(provenances.size)]} {relics[rng.below(relics.size)]}",
+    opening: openings[number % openings.size],
+    puzzle: historian.invent(number),
+  }
+}
