@@ -21,6 +21,7 @@ pub fn invent(number: Int) -> Puzzle {
   changes = if pattern.size < 7 { 3 } else { 4 }
   loop {
     route = misremember(setter.set_crossword(pattern, edit rng), changes, edit rng)
+    if route.changes.size < changes { continue }
     if write_book(route, edit rng) is some(puzzle) { return puzzle }
   }
 }

@@ -2,6 +2,7 @@ test "an invented puzzle has five claims, of which four start false" {
   number = each(1..=40)
   invented = invent(number)
   expect invented.book.size == 5
+  expect invented.par() == if invented.start().shape.size == 5 { 3 } else { 4 }
   expect invented.book.count(statement => not statement.check(invented.start()).is_true) == 4
 }
 
