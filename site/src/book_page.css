@@ -1,0 +1,69 @@
+.book {
+  display: flex;
+  flex-direction: column;
+  padding: 1.1rem 1.5rem 1rem 2.1rem;
+  border-radius: 2px 6px 6px 2px;
+  background: linear-gradient(90deg, #5a3d1655, #5a3d1612 1.2rem, transparent 3rem), var(--paper);
+  /* These are the edges of the pages underneath, and then the binding. */
+  box-shadow: 2px 2px 0 #d9cdae, 4px 4px 0 #efe5cb, 5px 5px 0 #c7b994, 3px 3px 0 8px #6b231d,
+    6px 16px 30px #000a;
+}
+
+.running-head {
+  padding-bottom: 0.4rem;
+  border-bottom: 1px solid #29231c44;
+  font-size: 0.68rem;
+  font-weight: 400;
+  text-align: center;
+  color: var(--faded-ink);
+}
+
+hgroup { margin: 0.9rem 0 0.6rem; text-align: center }
+hgroup p { color: var(--red-ink) }
+h2 { font-size: 1.6rem; font-weight: 400; line-height: 1.15 }
+
+.opening { font-size: 1.02rem; line-height: 1.4 }
+.opening::first-letter { initial-letter: 2; margin-right: 0.4rem; color: var(--red-ink) }
+
+ol { display: grid; gap: 0.15rem; margin: 0.7rem -0.6rem; padding: 0; list-style: none }
+li { margin: 0 }
+
+.claim {
+  --verdict: var(--red-ink);
+  display: grid;
+  grid-template-columns: 3.6rem 1fr;
+  gap: 0 0.75rem;
+  width: 100%;
+  padding: 0.4rem 0.6rem;
+  text-align: start;
+  white-space: normal;
+}
+.claim.true { --verdict: var(--green-ink) }
+.claim:hover { background: #29231c0d }
+.claim[aria-pressed="true"] {
+  background: color-mix(in srgb, var(--verdict) 10%, transparent);
+  box-shadow: inset 3px 0 var(--verdict);
+}
+
+.verdict {
+  grid-row: span 2;
+  align-self: center;
+  padding: 0.15rem 0;
+  border: 2px solid;
+  border-radius: 3px;
+  font: 700 0.7rem/1.2 "Courier New", "Liberation Mono", monospace;
+  letter-spacing: 0.08em;
+  text-align: center;
+  text-transform: uppercase;
+  color: var(--verdict);
+  rotate: -6deg;
+  animation: stamp 380ms ease-out;
+}
+.true .verdict { rotate: 4deg; color: var(--paper); border-color: var(--verdict); background: var(--verdict) }
+
+.sentence { font-size: 1.08rem; line-height: 1.25; color: var(--ink) }
+.remark { font-size: 0.9rem; font-style: italic; line-height: 1.25; color: var(--verdict) }
+
+.aside { margin-top: auto; font-size: 0.85rem; font-style: italic; text-align: center; color: var(--faded-ink) }
+
+@keyframes stamp { from { scale: 2.2; opacity: 0 } 70% { scale: 0.94 } }
