@@ -9,7 +9,7 @@ test "the first chapter's crossword is drawn, and disagrees with the book" {
   expect tab.texts(css(".verdict")) == ["False", "False", "False"]
   expect tab.texts(css(".remark")) == [
     "The grid has two.",
-    "The grid has one: EWE.",
+    "The north has one: EWE.",
     "HOB, HAZE, EWE, LID, SOT and DOLT come after BLUES.",
   ]
 }

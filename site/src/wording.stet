@@ -46,8 +46,9 @@ table verb_for(tag: Tag) -> Str {
 // What the grid has to say for itself, as a note under the claim.
 pub fn remark(statement: Statement, finding: Finding, grid: Grid) -> Text {
   words = finding.entries.map(entry => entry.word)
+  scope = statement.region()?.name else "grid"
   match statement {
-    :letter_count(_, _) | :vowels_in(_, _) => "The grid has {spelled(finding.squares.size)}."
+    :letter_count(_, _) | :vowels_in(_, _) => "The {scope} has {spelled(finding.squares.size)}."
     :outnumbers(more, fewer) => {
       many = finding.squares.count(square => grid.letter_at(square) == more)
       "{Char(more)} has {spelled(many)} and {Char(fewer)} has {spelled(finding.squares.size - many)}."
@@ -57,8 +58,8 @@ pub fn remark(statement: Statement, finding: Finding, grid: Grid) -> Text {
         | :tag_count(_, _)
         | :none_in(_, _)
         | :some_in(_, _) => {
-      if words.is_empty() { return "The grid has none." }
-      "The grid has {spelled(words.size)}: {series(words)}."
+      if words.is_empty() { return "The {scope} has none." }
+      "The {scope} has {spelled(words.size)}: {series(words)}."
     }
     :tag_at(_, _) => "It is {series(words)}."
     :crossing(_, _) => crossing_remark(finding.is_true, words)

@@ -13,7 +13,7 @@ test "claims about letters" {
   expect printed(:outnumbers('A', 'E'))
     == "The letter A was commoner than the letter E. A has three and E has six."
   expect printed(:vowels_in(:south, 1))
-    == "Exactly one vowel had settled in the south. The grid has four."
+    == "Exactly one vowel had settled in the south. The south has four."
   expect printed(:initial_count('P', 3))
     == "Exactly three words began with P. The grid has two: PALE and PEAR."
   expect printed(:doubled_count(0))
@@ -24,9 +24,9 @@ test "claims about tags" {
   slot = slot_named(grid_of(sample_rows), "2 Down")
   expect printed(:tag_count(:person, 2)) == "Exactly two people took part. The grid has none."
   expect printed(:none_in(:animal, :north))
-    == "No animal stood in the north. The grid has one: CAT."
+    == "No animal stood in the north. The north has one: CAT."
   expect printed(:some_in(:plant, :west))
-    == "At least one plant grew in the west. The grid has one: PEAR."
+    == "At least one plant grew in the west. The west has one: PEAR."
   expect printed(:tag_at(:animal, slot)) == "2 Down was, beyond question, an animal. It is TOE."
 }
 
