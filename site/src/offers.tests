@@ -1,0 +1,32 @@
+import ./samples { entry_in, grid_of, sample_rows, slot_named }
+
+fn offered(search: Search) -> List<Offer> {
+  grid = grid_of(sample_rows)
+  offers_for(grid, slot_named(grid, "1 Across"), search)
+}
+
+fn words_in(offers: [Offer]) -> Text { offers.map(offer => offer.change.word).join(" ") }
+
+test "with no search, just the words that fit are offered" {
+  expect words_in(offered(Search {})) == "CAD CAR COD COT COW CUD CUR CUT"
+}
+
+test "a search adds the words that are blocked, with the nearest first" {
+  offers = offered(Search { tag: :vehicle })
+  expect words_in(offers) == "CAR CAB JET ARK BUS GIG RIG SUB TUG VAN"
+  expect offers.map(offer => offer.fits()) == [true] + [false].repeat(9)
+  expect offered(Search { letters: "a" }).count(offer => not offer.fits()) == 30
+}
+
+test "letters are found anywhere in a word, whatever their case" {
+  expect words_in(offered(Search { letters: " ow ", tag: :animal })) == "COW SOW OWL"
+  expect offered(Search { letters: "cat" }).is_empty()
+}
+
+test "an offer says what else it would change, or what's in its way" {
+  grid = grid_of(sample_rows)
+  offers = offered(Search { tag: :vehicle })
+  expect offers[0].prospect
+    == :fits([Revision { was: "TOE", now: entry_in(grid, "2 Down", "ROE") }])
+  expect offers[1].prospect == :blocked(:unlisted([entry_in(grid, "2 Down", "BOE")]))
+}
