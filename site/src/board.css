@@ -2,6 +2,7 @@
 
 .ground { fill: var(--ink) }
 .paper { fill: #f6f2e6; stroke: var(--ink); stroke-width: 1.5; transition: fill 120ms }
+.selected .paper { fill: var(--highlighter) }
 
 .letter {
   font: 700 33px "Helvetica Neue", Arial, "Liberation Sans", sans-serif;
@@ -14,6 +15,11 @@
 .slip { transform-origin: 30px 31px; animation: paste 320ms ease-out }
 .slip rect { fill: #fff; filter: drop-shadow(0.5px 1.5px 1px #0007) }
 .slip .letter { font: italic 700 35px var(--font-sans); fill: var(--blue-ink) }
+
+.pencilling { pointer-events: none }
+.tracing { fill: #fdf3c9; stroke: #77705f; stroke-dasharray: 3 3 }
+.pencil { font: italic 35px var(--font-sans); text-anchor: middle; fill: #5c5850 }
+.spoiled { fill: none; stroke: var(--red-ink); stroke-width: 3; stroke-dasharray: 0.015 0.01 }
 
 .compass { pointer-events: none }
 .compass text {

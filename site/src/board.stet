@@ -1,5 +1,6 @@
 // Draws a crossword in SVG, with whatever has been pasted on it or ringed.
 import ./grid { Grid }
+import ./offers { Offer }
 import ./shape { Slot, Square }
 import ./statement { Finding, Region, region_depth }
 
@@ -10,8 +11,16 @@ const margin = 24
 // A finding to point out, and the region that its claim is about.
 pub data Evidence { finding: Finding, region: Region? }
 
-// Letters that differ from `original` are drawn on slips of paper.
-pub view Board(grid: Grid, original: Grid, evidence: Evidence? = none) {
+// Letters that differ from `original` are drawn on slips of paper. `pencilled` is a word that's
+// being considered, and isn't yet part of the grid.
+pub view Board(
+  grid: Grid,
+  original: Grid,
+  evidence: Evidence? = none,
+  selected: Slot? = none,
+  pencilled: Offer? = none,
+  on.choose: Square,
+) {
   live width = grid.shape.size * side
   live words = grid.shape.slots_in_print_order().map(slot => grid.word_at(slot))
 
@@ -23,7 +32,14 @@ pub view Board(grid: Grid, original: Grid, evidence: Evidence? = none) {
   >
     <rect class="ground" x="-2" y="-2" width={@width + 4} height={@width + 4}/>
     for square in grid.shape.open_squares key (square.row, square.column) {
-      <g class="square" data-square="{square.row},{square.column}" transform={corner_of(square)}>
+      <g
+        class="square"
+        role="presentation"
+        class.selected={selected?.covers(square) == true}
+        data-square="{square.row},{square.column}"
+        transform={corner_of(square)}
+        on.click={on.choose(square)}
+      >
         <rect class="paper" width={side} height={side}/>
         <Letter letter={grid.letter_at(square)} was={original.letter_at(square)} square={square}/>
         if grid.shape.number_at(square) is some(number) {
@@ -31,6 +47,7 @@ pub view Board(grid: Grid, original: Grid, evidence: Evidence? = none) {
         }
       </g>
     }
+    if pencilled is some(offer) { <Pencilling offer={offer} grid={grid}/> }
     for region in Region.all {
       <CompassPoint region={region} width={@width} is_cited={evidence?.region == region}/>
     }
@@ -52,6 +69,24 @@ view Letter(letter: Ascii, was: Ascii, square: Square) {
       <text class="letter" x="30" y="43">"{Char(letter)}"</text>
     </g>
   }
+}
+
+// Shows the letters that a word would alter, and the crossings that it would spoil.
+view Pencilling(offer: Offer, grid: Grid) {
+  <g class="pencilling">
+    for steps, square in offer.change.slot.squares() key steps {
+      letter = offer.change.word[steps]
+      if letter != grid.letter_at(square) {
+        <g transform={corner_of(square)}>
+          <rect class="tracing" x="10" y="11" width="43" height="43" rx="3"/>
+          <text class="pencil" x="31" y="44">"{Char(letter)}"</text>
+        </g>
+      }
+    }
+    if offer.prospect is :blocked(:unlisted(spoiled)) {
+      for i, entry in spoiled key i { <Loop slot={entry.slot} class="spoiled"/> }
+    }
+  </g>
 }
 
 // Every region is drawn as the north is, and then turned about the middle of the grid.

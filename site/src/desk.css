@@ -6,4 +6,4 @@
   gap: 2rem;
 }
 
-.cutting { padding: 0.6rem 0.8rem; background: var(--newsprint); box-shadow: var(--lifted) }
+.side { display: flex; flex-direction: column; gap: 1rem; max-height: max(30rem, 100dvh - 6.5rem) }

@@ -1,20 +1,48 @@
 // The desk, where the book lies open beside the crossword that it's about.
-import ./board { Board, Evidence }
+import ./board { Evidence }
 import ./book_page { BookPage }
 import ./contents { Part }
+import ./cutting { Cutting, clue_id }
+import ./grid { Entry }
+import ./offers { Offer }
+import ./shape { Slot }
+import ./trail { Trail }
+import ./word_card { WordCard }
 
 pub view Desk(part: Part) {
+  var changes: List<Entry> = []
   var pinned: Int? = none
   var hovered: Int? = none
+  var selected: Slot? = none
+  var pencilled: Offer? = none
 
   live chapter = part.open()
-  live grid = @chapter.puzzle.start()
+  live trail = Trail.replay(@chapter.puzzle.start(), @changes)
+  live grid = @trail.latest()
   live evidence = (if @hovered is none { @pinned } else { @hovered }).map(at => {
     statement = @chapter.puzzle.book[at]
     Evidence { finding: statement.check(@grid), region: statement.region() }
   })
 
-  <div class="desk">
+  fn select(slot: Slot) {
+    if @selected != slot { @pencilled = none }
+    @selected = slot
+
+    // On a phone, the keyboard would cover the words to choose from.
+    if not Window.matches_media("(pointer: coarse)") { Window.focus("letters") }
+  }
+
+  fn put_card_away() {
+    if @selected is some(slot) { Window.focus(clue_id(slot)) }
+    (@selected, @pencilled) = (none, none)
+  }
+
+  fn write(change: Entry) {
+    @changes.push(change)
+    put_card_away()
+  }
+
+  <div class="desk" on.keydown.escape={put_card_away()}>
     <BookPage
       heading={part.heading()}
       chapter={@chapter}
@@ -22,8 +50,25 @@ pub view Desk(part: Part) {
       pinned={edit @pinned}
       hovered={edit @hovered}
     />
-    <section class="cutting" aria-label="The crossword">
-      <Board grid={@grid} original={@chapter.puzzle.start()} evidence={@evidence}/>
-    </section>
+    <Cutting
+      grid={@grid}
+      original={@trail.start()}
+      evidence={@evidence}
+      selected={@selected}
+      pencilled={@pencilled}
+      on.select={select(value)}
+    />
+    <div class="side">
+      if @selected is some(slot) {
+        <WordCard
+          key={slot}
+          grid={@grid}
+          slot={slot}
+          on.pencil={@pencilled = value}
+          on.write={write(value)}
+          on.close={put_card_away()}
+        />
+      }
+    </div>
   </div>
 }

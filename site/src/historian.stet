@@ -99,12 +99,12 @@ fn tags_in(statement: Statement) -> List<lexicon.Tag> {
 fn truths_about(grid: Grid) -> List<Statement> {
   var guesses: List<Statement> = [:longest_last, :longest_first]
   guesses += Direction.all.map(direction => Statement.in_order(direction))
-  guesses += guesses_about_letters(grid)
+  guesses += guesses_about_letters()
   for tag in lexicon.subjects { guesses += guesses_about_tag(grid, tag) }
   guesses.filter(statement => statement.check(grid).is_true)
 }
 
-fn guesses_about_letters(grid: Grid) -> List<Statement> {
+fn guesses_about_letters() -> List<Statement> {
   var guesses = List<Statement>()
   for count in 0..=8 {
     guesses.push(:doubled_count(count))

@@ -1,0 +1,14 @@
+// Steps and questions that several files' page tests share.
+import test_tabs { BrowserTab, css }
+
+// The letters that are drawn, row by row.
+pub fn letters(tab: BrowserTab) -> Text { tab.texts(css(".letter")).join("") }
+
+pub fn verdicts(tab: BrowserTab) -> Text { tab.texts(css(".verdict")).join(" ") }
+
+// `clue` is a label such as "1 Across, HAZE".
+pub fn write(tab: BrowserTab, clue: Str, word: Str) {
+  tab.click(clue)
+  tab.type("Letters or a word", word)
+  tab.press_in("Letters or a word", "enter")
+}

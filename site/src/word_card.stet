@@ -1,0 +1,131 @@
+// The index card on which the player looks for a word to put in the chosen slot.
+import icons { Icon }
+import widgets/combobox
+import ./grid { Entry, Grid }
+import ./lexicon { Tag }
+import ./offers { Offer, Search, offers_for }
+import ./shape { Slot }
+import ./tags { Tags }
+import ./wording
+
+// `on.pencil` hears which word the player is considering, and `on.write` the one that's chosen.
+pub view WordCard(grid: Grid, slot: Slot, on.pencil: Offer?, on.write: Entry, on.close) {
+  var letters = ""
+  var tag: Tag? = none
+  var objection: Text? = none
+
+  var pointed: Offer? = none
+
+  // The list's first word is always active, but that doesn't count until the keys have been used.
+  var is_browsing = false
+
+  live search = Search { letters: @letters, tag: @tag }
+  live offers = offers_for(grid, slot, @search)
+  live list = combobox.choices(@offers, mode: :always_open, on.pick: try_word(value.change.word))
+  live active = if @is_browsing and @list.active is some(at) { @offers.get(at) } else { none }
+  live considered = if @pointed is none { @active } else { @pointed }
+
+  task show_pencilled {
+    restart on @considered
+
+    on.pencil(@considered)
+  }
+
+  fn try_word(word: Str) {
+    change = Entry { slot, word }
+    _ = grid.with_entry(change) catch refusal {
+      @objection = wording.objection(refusal, change, grid.shape)
+      return
+    }
+
+    on.write(change)
+  }
+
+  fn search_again() {
+    (@objection, @pointed) = (none, none)
+    @is_browsing = not @letters.is_blank()
+    @list.start_over()
+  }
+
+  fn press_key(key: KeyEvent) {
+    if key.key is not "ArrowDown" | "ArrowUp" | "Enter" { return }
+    @pointed = none
+    if not @is_browsing {
+      @is_browsing = key.key != "Enter"
+      return key.prevent_default()
+    }
+
+    if not @list.press(key) and key.key == "Enter" { try_word(@search.word()) }
+  }
+
+  <section class="index-card" aria-label="Replacements">
+    <header>
+      <h2>"{grid.shape.name_of(slot)}: instead of " <b>{grid.word_at(slot)}</b></h2>
+      <button class="ghost icon small" aria-label="Put the card away" on.click={on.close()}>
+        <Icon name={icons.x}/>
+      </button>
+    </header>
+    <div class="search">
+      <input
+        id="letters"
+        role="combobox"
+        aria-label="Letters or a word"
+        aria-expanded={true}
+        aria-autocomplete="list"
+        aria-controls={@list.id}
+        aria-activedescendant={@list.active_id}
+        placeholder="Letters or a word"
+        autocomplete="off"
+        spellcheck="false"
+        value={edit @letters}
+        on.input={search_again()}
+        on.keydown={press_key(event)}
+      />
+      <select aria-label="Subject" value={edit @tag} on.change={search_again()}>
+        <option value="">"any subject"</option>
+        for subject in lexicon.subjects { <option value={subject.name}>{subject.plural}</option> }
+      </select>
+    </div>
+    if @objection is some(text) { <p class="objection" role="alert">{text}</p> }
+    <p class="tally">{tally(@offers, @search)}</p>
+    <div class="offers" class.browsing={@is_browsing} on.pointerleave={@pointed = none}>
+      <combobox.Listbox list={@list} popup_label="Words">
+        view row(offer) {
+          <OfferRow offer={offer} on.pointermove={@pointed = offer}/>
+        }
+        view heading(offer, at) {
+          if not offer.fits() and (at == 0 or @offers.get(at - 1)?.fits() == true) {
+            <p class="divider small-caps">"Blocked, for now"</p>
+          }
+        }
+      </combobox.Listbox>
+    </div>
+  </section>
+}
+
+fn tally(offers: [Offer], search: Search) -> Text {
+  match offers.count(offer => offer.fits()) {
+    0 if search == Search {} => "Nothing else fits here. Alter a crossing word first."
+    0 if offers.is_empty() => "No other listed word of this length matches."
+    0 => "None of these fits yet."
+    1 => "1 word fits."
+    count => "{count} words fit."
+  }
+}
+
+view OfferRow(offer: Offer, ...span) {
+  <span class="offer" class.blocked={not offer.fits()} ...>
+    <b>{offer.change.word}</b>
+    <Tags word={offer.change.word}/>
+    <small>{side_effects(offer)}</small>
+  </span>
+}
+
+fn side_effects(offer: Offer) -> Text {
+  match offer.prospect {
+    :fits(knock_ons) => knock_ons.map(other => "{other.was} → {other.now.word}").join(", ")
+    :blocked(:unlisted(entries)) => "makes {entries.map(entry => entry.word).join(", ")}"
+    :blocked(:repeated(word)) => "repeats {word}"
+    :blocked(_) => ""
+  }
+}

@@ -1,0 +1,105 @@
+import test_tabs { css, open_tab, role }
+import ./playing { letters, verdicts, write }
+
+with test_tabs
+
+const untouched = "HAZEOWBLUESIODOLT"
+
+test "a word is pasted in, alters its crossings, and turns the claims" {
+  tab = open_tab("/")
+  write(tab, "3 Across, BLUES", "wheel")
+  expect letters(tab) == "HAZEOWWHEELIODOLT"
+  expect tab.texts(css(".slip")).join("") == "WHEL"
+  expect tab.texts(css(".clue b")) == ["HAZE", "WHEEL", "DOLT", "HOW", "EWE", "HID", "LOT"]
+  expect verdicts(tab) == "False False True"
+  expect tab.texts(css(".remark"))[0] == "The grid has three."
+  expect tab.is_focused("3 Across, WHEEL") and tab.count(css(".index-card")) == 0
+}
+
+test "a square chooses its word, and a second press the word that crosses there" {
+  tab = open_tab("/")
+  tab.click(css(`[data-square="0,3"]`))
+  expect tab.texts(css(".index-card h2")) == ["1 Across: instead of HAZE"]
+  expect tab.texts(css(".selected .letter")).join("") == "HAZE"
+  tab.click(css(`[data-square="0,3"]`))
+  expect tab.texts(css(".selected .letter")).join("") == "EWE"
+  tab.click(css(`[data-square="1,3"]`))
+  expect tab.texts(css(".index-card h2")) == ["2 Down: instead of EWE"]
+}
+
+test "the list can be narrowed by subject, and a word picked from it" {
+  tab = open_tab("/")
+  tab.click("2 Down, EWE")
+  tab.type("Subject", "body parts")
+  expect tab.texts(css(".tally")) == ["1 word fits."]
+  expect tab.texts(css(".offer:not(.blocked) b")) == ["EYE"]
+  expect tab.count(css(".divider")) == 1
+  tab.click(css(".offer:not(.blocked)"))
+  expect letters(tab) == "HAZEOYBLUESIODOLT"
+}
+
+test "a word is pencilled in before it's chosen, and rubbed out by Escape" {
+  tab = open_tab("/")
+  tab.click("3 Across, BLUES")
+  expect tab.count(css(".pencil")) == 0
+  tab.type("Letters or a word", "wheel")
+  expect tab.texts(css(".pencil")).join("") == "WHEL"
+  expect tab.texts(css(".offer small")) == ["HOB → HOW, LID → HID, SOT → LOT"]
+  tab.press("escape")
+  expect tab.count(css(".pencil")) == 0 and letters(tab) == untouched
+  expect tab.is_focused("3 Across, BLUES")
+}
+
+test "a word that would spoil a crossing is refused, with the reason" {
+  tab = open_tab("/")
+  write(tab, "1 Across, HAZE", "hill")
+  expect tab.texts(role(:alert)) == ["HILL would make 2 Down read LWE."]
+  expect tab.count(css(".spoiled")) == 1 and letters(tab) == untouched
+  tab.type("Letters or a word", "h")
+  expect tab.count(role(:alert)) == 0
+}
+
+test "so is anything that isn't another listed word of the right length" {
+  (typed, reason) = each(
+    ("hzze", "HZZE isn’t in the word list."),
+    ("haze", "HAZE is there already."),
+    ("hazes", "1 Across needs four letters."),
+  )
+
+  tab = open_tab("/")
+  write(tab, "1 Across, HAZE", typed)
+  expect tab.texts(role(:alert)) == [reason] and letters(tab) == untouched
+}
+
+test "a half-typed search doesn't follow the player to another slot" {
+  tab = open_tab("/")
+  tab.click("1 Across, HAZE")
+  tab.type("Letters or a word", "ho")
+  tab.click("2 Down, EWE")
+  expect tab.value("Letters or a word") == "" and tab.count(css(".pencil")) == 0
+  expect tab.is_focused("Letters or a word")
+}
+
+test "the word under the pointer is pencilled in, for as long as it's there" {
+  tab = open_tab("/")
+  tab.click("1 Across, HAZE")
+  tab.type("Letters or a word", "ha")
+  tab.hover(css(".offer", showing: "HARE"))
+  expect tab.texts(css(".pencil")) == ["R"]
+  tab.type("Letters or a word", "")
+  tab.hover(css("h1"))
+  expect tab.count(css(".pencil")) == 0
+}
+
+test "Enter writes nothing until a word has been reached with the keys" {
+  tab = open_tab("/")
+  tab.click("2 Down, EWE")
+  tab.press("enter")
+  tab.press("enter")
+  expect letters(tab) == untouched
+  first_two = tab.texts(css(".offer b"))[..2].list()
+  tab.press("down")
+  tab.press("down")
+  tab.press("enter")
+  expect tab.is_focused("2 Down, {first_two[1]}")
+}
