@@ -1,4 +1,5 @@
-import ./desk { Desk }
+import widgets/dialog
+import ./study { Study }
 
 view Page() {
   <div class="page light">
@@ -8,6 +9,7 @@ view Page() {
         <p>"It has been printed, so the crossword will have to change."</p>
       </hgroup>
     </header>
-    <main><Desk part={:chapter(1)}/></main>
+    <main><Study part={:chapter(1)}/></main>
+    <dialog.ConfirmDialog/>
   </div>
 }

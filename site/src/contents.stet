@@ -19,6 +19,14 @@ pub fn Part.heading(self) -> Text {
   }
 }
 
+// The name that the part is saved under.
+pub fn Part.key(self) -> Text {
+  match self {
+    :chapter(number) => "chapter-{number}"
+    :appendix(number) => "appendix-{number}"
+  }
+}
+
 pub fn Part.next(self) -> Part {
   match self {
     :chapter(number) if number < chapter_count => :chapter(number + 1)

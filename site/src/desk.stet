@@ -1,26 +1,31 @@
 // The desk, where the book lies open beside the crossword that it's about.
 import ./board { Evidence }
 import ./book_page { BookPage }
-import ./contents { Part }
+import ./chapters { Chapter }
 import ./cutting { Cutting, clue_id }
 import ./grid { Entry }
+import ./ledger { Ledger }
 import ./offers { Offer }
 import ./shape { Slot }
 import ./trail { Trail }
 import ./word_card { WordCard }
 
-pub view Desk(part: Part) {
-  var changes: List<Entry> = []
+pub view Desk(
+  heading: Str,
+  chapter: Chapter,
+  trail: Trail,
+  on.write: Entry,
+  on.undo,
+  on.start_again,
+) {
   var pinned: Int? = none
   var hovered: Int? = none
   var selected: Slot? = none
   var pencilled: Offer? = none
 
-  live chapter = part.open()
-  live trail = Trail.replay(@chapter.puzzle.start(), @changes)
-  live grid = @trail.latest()
+  live grid = trail.latest()
   live evidence = (if @hovered is none { @pinned } else { @hovered }).map(at => {
-    statement = @chapter.puzzle.book[at]
+    statement = chapter.puzzle.book[at]
     Evidence { finding: statement.check(@grid), region: statement.region() }
   })
 
@@ -38,21 +43,21 @@ pub view Desk(part: Part) {
   }
 
   fn write(change: Entry) {
-    @changes.push(change)
+    on.write(change)
     put_card_away()
   }
 
   <div class="desk" on.keydown.escape={put_card_away()}>
     <BookPage
-      heading={part.heading()}
-      chapter={@chapter}
+      heading={heading}
+      chapter={chapter}
       grid={@grid}
       pinned={edit @pinned}
       hovered={edit @hovered}
     />
     <Cutting
       grid={@grid}
-      original={@trail.start()}
+      original={trail.start()}
       evidence={@evidence}
       selected={@selected}
       pencilled={@pencilled}
@@ -67,6 +72,13 @@ pub view Desk(part: Part) {
           on.pencil={@pencilled = value}
           on.write={write(value)}
           on.close={put_card_away()}
+        />
+      } else {
+        <Ledger
+          puzzle={chapter.puzzle}
+          trail={trail}
+          on.undo={on.undo()}
+          on.start_again={on.start_again()}
         />
       }
     </div>

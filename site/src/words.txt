@@ -3,7 +3,7 @@
 
 [animal]
 ANT APE ASP AUK BAT BEE BOA BUG CAT COB COD COW CUB CUR DAB DOE DOG EEL EFT ELK EMU EWE FLY FOX GNU
-HEN HOG JAY KID KOI NAG OWL PET PIG PUG PUP RAM RAT RAY ROE SOW TOM YAK
+HEN HOG JAY KID KOI NAG NIT OWL PET PIG PUG PUP RAM RAT RAY ROE SOW TOM YAK
 BEAR BIRD BOAR BUCK BULL CALF CARP CHUB CLAM COLT COOT CRAB CROW DEER DODO DOVE DUCK FAWN FISH FLEA
 FOAL FOWL FROG GNAT GOAT GRUB GULL HAKE HARE HART HAWK HIND IBEX IBIS KITE KIWI LAMB LARK LION LOON
 LYNX MARE MINK MITE MOLE MOTH MULE MUTT NEWT ORCA PIKE PONY PUMA RHEA ROOK SEAL SLUG SOLE STAG SWAN
@@ -117,8 +117,8 @@ CLIMATE CYCLONE DRIZZLE DROUGHT MONSOON RAINBOW SUNRISE TEMPEST THUNDER TORNADO 
 WEATHER
 
 [person]
-ACE BOY CAD COP DAD DOC DON ELF FAN FOE FOP GAL GUY HAG IMP KID LAD MAN MUM NUN OAF PAL PRO SIR SON
-SOT SPY TOT VET WAG WIT
+ACE BOY CAD COP DAD DOC DON ELF FAN FOE FOP GAL GUY HAG IMP KID LAD MAN MEN MUM NUN OAF PAL PRO REP
+SIR SON SOT SPY TOT VET WAG WIT
 AIDE ALLY AUNT BABE BARD BEAU BORE BOSS CHAP CHEF CHUM COOK CZAR DAME DEAN DIVA DOLT DUKE DUPE EARL
 FOOL GENT GIRL GURU HEIR HERO HOST KING LADY LASS LIAR LORD LOUT MAID MAMA MATE MONK NERD PAGE PAPA
 PEER POET POPE SAGE SEER SERF SIRE SNOB SPIV TEEN TOFF TSAR TWIN TWIT TYKE USER WAIF WIFE
@@ -162,11 +162,12 @@ AIRSHIP BICYCLE CARAVAN CHARIOT CLIPPER CORACLE CRUISER DREDGER FRIGATE GALLEON 
 OMNIBUS ROWBOAT SCOOTER SHUTTLE STEAMER TRACTOR TRAILER TRAWLER TROLLEY TUGBOAT WARSHIP
 
 [action]
-ACT ADD AID AIL AIM ARE ASK ATE BAN BEG BET BID BOB BUY CON CRY CUT DID DIE DIG DIN DRY DUB DUG DYE
-EAT EBB EKE END ERR FED FIT FIX GAB GAG GET GOT HAD HAS HEW HEX HID HIT HUG IRK JAB JOG JOT JUT LAG
-LAM LED LET LIE LIT LOB LOP LUG MAR MET MIX MOB MOW NAB NAP NIP NOD OPT OWE OWN PAD PAT PAY PLY PRY
-PUT RAN REV RID RIP ROB ROT ROW RUB RUN SAG SAT SAY SEE SET SEW SIN SIP SIT SKI SOB SUE SUM SUP TAG
-TEE TIP TOP TOW TRY USE VEX VIE VOW WAD WAS WED WIN WON WOO YAP YEN ZAG ZAP ZIP
+ACT ADD AID AIL AIM ARE ASK ATE BAA BAN BEG BET BID BOB BOP BUY CON COO CRY CUT DID DIE DIG DIN DRY
+DUB DUG DYE EAT EBB EKE END ERR FED FIT FIX GAB GAD GAG GET GOT HAD HAS HEW HEX HID HIT HUG IRK JAB
+JOG JOT JUT LAG LAM LED LET LIE LIT LOB LOP LUG MAR MET MEW MIX MOB MOO MOW NAB NAP NIP NOD OPT OWE
+OWN PAD PAT PAY PLY PRY PUT RAN REV RID RIP ROB ROT ROW RUB RUN SAG SAT SAY SEE SET SEW SIN SIP SIT
+SKI SOB SUE SUM SUP TAG TEE TIP TOP TOW TRY TUT USE VEX VIE VOW WAD WAS WED WIN WON WOO YAP YEN YIP
+ZAG ZAP ZIP
 ACHE BAKE BASH BASK BATE BAWL BEEN BEND BIDE BIND BITE BLED BLEW BLOW BOIL BRAG BRED BREW BURN BURY
 BUZZ CALL CAME CARE CAST CEDE CHAR CHAT CHEW CHUG CITE CLAD CLAP CLIP COAX COIL COME COPE COPY CRAM
 CROP CULL CURB CURE CURL DARE DARN DASH DAUB DEAL DEEM DEFY DENT DENY DICE DINE DIVE DOFF DOLE DONE
@@ -259,10 +260,11 @@ UNHAPPY UNKNOWN UNLUCKY UNTAMED UNUSUAL UPRIGHT USELESS VALIANT VARIANT VERBOSE 
 VIRTUAL VISIBLE WARLIKE WAYWARD WEALTHY WESTERN WILLING WISHFUL WISTFUL WORLDLY YAWNING ZEALOUS
 
 [sundry]
-AGE AGO AND ANY ARC ART AWE BUT CUD CUE DAY DOT DUD DUO EGO EON ERA EVE FAD FEE FIB FOR GAP GAS GEL
-GEM GOD HER HIM HIS HOW HUB ILK INK ION IRE ITS JOB JOY KIN KIT LAW LOT MAP MAY MOD MUD NIL NOR NOT
-NOW NUB ODE OIL ONE ORB ORE OUR OUT PAR PEP PUN RAG RIM SHE SIX TAB TAD TAR TAT TAX TEN THE TIC TON
-TOO TOY TWO VIM WAR WAX WEB WHO WHY WOE YES YET YOU
+ADO AFT AGE AGO AMP AND ANY ARC ART AWE AYE BUT CAM CUD CUE DAY DOT DUD DUO EGO EON ERA EVE FAD FEE
+FIB FLU FOB FOR GAP GAS GEL GEM GOD GOO HER HEY HIM HIS HOW HUB ILK INK ION IRE ITS JIB JOB JOY KEN
+KIN KIT LAW LEE LOT LYE MAP MAY MID MOD MUD NAY NIL NOR NOT NOW NUB ODE OFT OHM OIL ONE ORB ORE OUR
+OUT PAR PEP PER POX PUN RAG RIM SAC SHE SIX SOP TAB TAD TAR TAT TAX TEN THE TIC TON TOO TOY TWO VIA
+VIM WAR WAX WEB WHO WHY WOE WOW YEA YES YET YOU ZED ZEN
 ACID ACRE ALSO AREA ARMY ATOM AURA AWAY AXIS AXLE BAIL BAIT BALE BALL BANE BANG BARB BEAD BEAM BIAS
 BILL BLOB BLOT BLUR BOND BOOK BOOM BOON BOTH BOUT BRIM BULK BUMP CAGE CARD CASE CASH CENT CLAN CLAY
 CLOD CLOT CLUE COAL CODE COIN CORD CORE COST CREW CUBE CULT CUSP DATA DAWN DAZE DECK DEED DIAL DIET

@@ -1,0 +1,44 @@
+// The note on which the changes so far are listed, with the buttons that take them back.
+import icons { Icon }
+import ./footnotes { footnotes }
+import ./puzzle { Puzzle }
+import ./trail { Trail }
+
+pub view Ledger(puzzle: Puzzle, trail: Trail, on.undo, on.start_again) {
+  <section class="ledger" aria-label="Changes" tabindex="-1">
+    <header>
+      <h2>{trail.changes.size.with_noun("change", "changes")}</h2>
+      <p class="par">"It can be done in {puzzle.par()}."</p>
+    </header>
+    if trail.changes.is_empty() {
+      <div class="advice">
+        <p>
+          <b>"Press a word in the crossword"</b>
+          " and replace it, until every claim in the book is true."
+        </p>
+        <p>
+          "You may alter a crossing letter, so long as the other word becomes a listed word too. Each change will cost a footnote."
+        </p>
+      </div>
+    } else {
+      <ol follow={trail.changes.size}>
+        for i, note in footnotes(trail) key i {
+          <li>
+            <del>{note.was}</del>
+            " {note.change.word}"
+            <small>{trail.start().shape.name_of(note.change.slot)}</small>
+          </li>
+        }
+      </ol>
+    }
+    <footer>
+      <button class="small" disabled={trail.changes.is_empty()} on.click={on.undo()}>
+        <Icon name={icons.undo_2}/>
+        "Undo"
+      </button>
+      <button class="small" disabled={trail.changes.is_empty()} on.click={on.start_again()}>
+        "Start again"
+      </button>
+    </footer>
+  </section>
+}

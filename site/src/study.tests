@@ -1,0 +1,74 @@
+import test_tabs { css, open_tab }
+import ./playing { letters, verdicts, write }
+
+with test_tabs
+
+const untouched = "HAZEOWBLUESIODOLT"
+const storage_key = "the-book-is-never-wrong"
+
+test "changes are listed, and Undo takes back the last with its knock-ons" {
+  tab = open_tab("/")
+  expect tab.is_disabled("Undo") and tab.texts(css(".par")) == ["It can be done in 3."]
+  write(tab, "2 Down, EWE", "eye")
+  write(tab, "3 Across, BLUES", "wheel")
+  expect tab.texts(css(".ledger h2")) == ["2 changes"]
+  expect tab.texts(css(".ledger li")) == ["EWE EYE 2 Down", "BLUES WHEEL 3 Across"]
+  expect verdicts(tab) == "False True True"
+  tab.click("Undo")
+  expect letters(tab) == "HAZEOYBLUESIODOLT" and verdicts(tab) == "False True False"
+  tab.click("Undo")
+  expect letters(tab) == untouched and tab.is_disabled("Undo")
+}
+
+test "starting again asks first" {
+  tab = open_tab("/")
+  write(tab, "2 Down, EWE", "eye")
+  tab.click("Start again")
+  tab.click("Cancel")
+  expect letters(tab) != untouched
+  tab.click("Start again")
+  tab.click("Peel them off")
+  expect letters(tab) == untouched
+}
+
+test "changes outlast a reload" {
+  tab = open_tab("/")
+  write(tab, "2 Down, EWE", "eye")
+  tab.reload()
+  expect letters(tab) == "HAZEOYBLUESIODOLT"
+}
+
+test "two tabs work on one crossword, and neither can spoil the other's crossing" {
+  (one, other) = (open_tab("/"), open_tab("/"))
+  other.click("1 Across, HAZE")
+  other.type("Letters or a word", "feta")
+  write(one, "2 Down, EWE", "eve")
+  write(one, "6 Across, DOLT", "dart")
+  other.press_in("Letters or a word", "enter")
+  expect other.texts(css(".objection")) == ["FETA would make 2 Down read AVE."]
+  other.type("Letters or a word", "hare")
+  other.press_in("Letters or a word", "enter")
+  expect letters(one) == "HAREOVBLUESIODART" and letters(other) == letters(one)
+}
+
+test "a save that was tampered with is only followed while it's legal" {
+  tab = open_tab("/")
+  write(tab, "2 Down, EWE", "eye")
+  write(tab, "1 Across, HAZE", "hare")
+  tab.store(:local, storage_key, (tab.stored(:local, storage_key) else "").replace("HARE", "HXRE"))
+  tab.reload()
+  expect letters(tab) == "HAZEOYBLUESIODOLT"
+  write(tab, "1 Across, HAZE", "hake")
+  expect letters(tab) == "HAKEOYBLUESIODOLT"
+  tab.store(:local, storage_key, "nonsense")
+  tab.reload()
+  expect letters(tab) == untouched
+}
+
+test "play goes on when the browser can't save" {
+  tab = open_tab("/")
+  tab.set_storage_full(true)
+  write(tab, "2 Down, EWE", "eye")
+  write(tab, "1 Across, HAZE", "hare")
+  expect letters(tab) == "HAREOYBLUESIODOLT"
+}
