@@ -17,6 +17,7 @@ pub view Desk(
   on.write: Entry,
   on.undo,
   on.start_again,
+  on.publish,
 ) {
   var pinned: Int? = none
   var hovered: Int? = none
@@ -79,6 +80,7 @@ pub view Desk(
           trail={trail}
           on.undo={on.undo()}
           on.start_again={on.start_again()}
+          on.publish={on.publish()}
         />
       }
     </div>

@@ -1,11 +1,11 @@
 // The note on which the changes so far are listed, with the buttons that take them back.
 import icons { Icon }
 import ./footnotes { footnotes }
-import ./puzzle { Puzzle }
+import ./puzzle { Puzzle, agrees }
 import ./trail { Trail }
 
-pub view Ledger(puzzle: Puzzle, trail: Trail, on.undo, on.start_again) {
-  <section class="ledger" aria-label="Changes" tabindex="-1">
+pub view Ledger(puzzle: Puzzle, trail: Trail, on.undo, on.start_again, on.publish) {
+  <section id="ledger" class="ledger" aria-label="Changes" tabindex="-1">
     <header>
       <h2>{trail.changes.size.with_noun("change", "changes")}</h2>
       <p class="par">"It can be done in {puzzle.par()}."</p>
@@ -39,6 +39,9 @@ pub view Ledger(puzzle: Puzzle, trail: Trail, on.undo, on.start_again) {
       <button class="small" disabled={trail.changes.is_empty()} on.click={on.start_again()}>
         "Start again"
       </button>
+      if agrees(puzzle.book, trail.latest()) {
+        <button class="small primary" on.click={on.publish()}>"Publish"</button>
+      }
     </footer>
   </section>
 }

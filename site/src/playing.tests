@@ -12,3 +12,10 @@ pub fn write(tab: BrowserTab, clue: Str, word: Str) {
   tab.type("Letters or a word", word)
   tab.press_in("Letters or a word", "enter")
 }
+
+// These three changes win the first chapter.
+pub fn win_first_chapter(tab: BrowserTab) {
+  write(tab, "3 Across, BLUES", "wheel")
+  write(tab, "1 Down, HOW", "dew")
+  write(tab, "1 Across, DAZE", "feta")
+}

@@ -3,17 +3,43 @@ import widgets/dialog
 import ./contents { Part }
 import ./desk { Desk }
 import ./grid { Entry }
+import ./offprint { Offprint }
 import ./progress
 import ./puzzle { agrees }
 import ./trail { Trail }
 
 pub view Study(part: Part) {
+  // Whether the desk is still showing, though the puzzle may have been won.
+  var is_lingering = false
+
   live chapter = part.open()
   live trail = Trail.replay(@chapter.puzzle.start(), progress.changes_in(part))
+  live is_won = agrees(@chapter.puzzle.book, @trail.latest())
 
   fn write(change: Entry) {
     longer = Trail.replay(@trail.start(), @trail.changes + [change])
     progress.save(part, longer.changes, is_won: agrees(@chapter.puzzle.book, longer.latest()))
+    if @is_won { publish_shortly() }
+  }
+
+  // The player gets a moment to see the last claim turn true.
+  action publish_shortly() {
+    restart if running
+
+    @is_lingering = true
+    await sleep(2s)
+    if @is_won { publish() }
+  }
+
+  fn publish() {
+    @is_lingering = false
+    Window.focus("offprint")
+  }
+
+  fn return_to_desk() {
+    publish_shortly.stop()
+    @is_lingering = true
+    Window.focus("ledger")
   }
 
   fn undo() {
@@ -28,12 +54,23 @@ pub view Study(part: Part) {
     }
   }
 
-  <Desk
-    heading={part.heading()}
-    chapter={@chapter}
-    trail={@trail}
-    on.write={write(value)}
-    on.undo={undo()}
-    on.start_again={start_again()}
-  />
+  <div class="study">
+    if @is_won and not @is_lingering {
+      <Offprint heading={part.heading()} chapter={@chapter} trail={@trail}/>
+      <div class="after">
+        <button on.click={return_to_desk()}>"Back to the desk"</button>
+        <button on.click={Window.print()}>"Print"</button>
+      </div>
+    } else {
+      <Desk
+        heading={part.heading()}
+        chapter={@chapter}
+        trail={@trail}
+        on.write={write(value)}
+        on.undo={undo()}
+        on.start_again={start_again()}
+        on.publish={publish()}
+      />
+    }
+  </div>
 }

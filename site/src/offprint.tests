@@ -1,0 +1,58 @@
+import test_tabs { css, open_tab, wait }
+import ./playing { letters, verdicts, win_first_chapter, write }
+
+with test_tabs
+
+test "winning publishes a page with the final grid, and a footnote for every change" {
+  tab = open_tab("/")
+  win_first_chapter(tab)
+  expect verdicts(tab) == "True True True" and tab.count(css(".offprint")) == 0
+  wait(3s)
+  expect letters(tab) == "FETAEWWHEELIODOLT"
+  expect tab.texts(css(".footnotes li")) == [
+    "At 3 Across, for BLUES read WHEEL. What we took for the blues was the plumbing. It follows that HOB has always been HOW, LID has always been HID and SOT has always been LOT.",
+    "At 1 Down, for HOW read DEW. The forecast did say dew. It follows that HAZE has always been DAZE.",
+    "At 1 Across, for DAZE read FETA. Traces of feta were found on the back. It follows that DEW has always been FEW and EWE has always been AWE.",
+  ]
+  expect tab.texts(css(".prose sup")) == ["1", "2", "3"]
+  expect tab.has_text(css(".prose"), "There were exactly four Es.2 No animal stood in the north.3")
+  expect tab.texts(css(".review"))
+    == ["Three footnotes, just as expected. The publishers are relieved."]
+  expect tab.is_focused(css(".offprint"))
+}
+
+test "a change that was undone gets no footnote, but one that was overwritten does" {
+  tab = open_tab("/")
+  write(tab, "2 Down, EWE", "eye")
+  tab.click("Undo")
+  write(tab, "6 Across, DOLT", "dart")
+  write(tab, "6 Across, DART", "dolt")
+  win_first_chapter(tab)
+  wait(3s)
+  expect tab.count(css(".footnotes li")) == 5
+  expect tab.texts(css(".review")) == ["Five footnotes. The publishers had hoped for three."]
+}
+
+test "undoing the winning change in time stops the press" {
+  tab = open_tab("/")
+  win_first_chapter(tab)
+  tab.click("Undo")
+  wait(3s)
+  expect tab.count(css(".offprint")) == 0 and verdicts(tab) == "True False True"
+}
+
+test "the player can go back to the desk, and stays there until they publish again" {
+  tab = open_tab("/")
+  win_first_chapter(tab)
+  tab.click("Publish")
+  tab.click("Back to the desk")
+  wait(3s)
+  expect verdicts(tab) == "True True True"
+  tab.click("Publish")
+  tab.reload()
+  expect tab.count(css(".footnotes li")) == 3
+}
+
+test "beating par is remarked on" {
+  expect review(2, 4) == "Two footnotes, where four were expected. The publishers are astonished."
+}
