@@ -34,6 +34,17 @@ body {
   text-transform: uppercase;
 }
 
+dialog { color: var(--ink); background: var(--paper) }
+
+/* A leaf is a dialog that looks like a page of the book. */
+dialog.leaf { width: min(37rem, 100vw - 1.5rem); max-width: none }
+.leaf h2 { font-size: 1.7rem; font-weight: 400; text-align: center }
+.leaf footer { display: flex; flex-wrap: wrap; justify-content: center; gap: 0.5rem }
+
+@media print {
+  body { background: none }
+}
+
 @media (prefers-reduced-motion: reduce) {
   * { animation: none !important; transition: none !important }
 }

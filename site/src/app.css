@@ -4,3 +4,11 @@ header { display: flex; align-items: center; gap: 0.5rem; padding: 0.9rem 0 1.3r
 hgroup { display: flex; flex: 1; flex-wrap: wrap; align-items: baseline; gap: 0 1rem }
 h1 { font-size: 1.75rem; font-weight: 400; color: var(--gilt); text-shadow: 0 1px 2px #0008 }
 hgroup p { font-size: 1rem; font-style: italic; color: #cfdccf }
+
+header button { color: var(--gilt); border: 1px solid #e6cd9255; background: none; box-shadow: none }
+header button:hover { background: #fff2 }
+header :focus-visible { outline-color: var(--gilt) }
+
+@media print {
+  header { display: none }
+}

@@ -19,13 +19,25 @@ pub fn Part.heading(self) -> Text {
   }
 }
 
-// The name that the part is saved under.
+// The part's name in addresses and in what's saved.
 pub fn Part.key(self) -> Text {
   match self {
     :chapter(number) => "chapter-{number}"
     :appendix(number) => "appendix-{number}"
   }
 }
+
+pub fn Part.from_key(key: Str) -> Part? {
+  (kind, some(digits)) = key.cut('-') else return none
+  number = try digits.to_int()
+  match kind {
+    "chapter" => :chapter(try ChapterNumber.of(number))
+    "appendix" => :appendix(try AppendixNumber.of(number))
+    else => none
+  }
+}
+
+pub fn Part.address(self) -> Href { "?part={@key()}" }
 
 pub fn Part.next(self) -> Part {
   match self {

@@ -30,3 +30,10 @@ test "the appendices follow the chapters, and never run out" {
   expect Part.appendix(41).next().heading() == "Appendix 42"
   expect Part.appendix(9999).next().heading() == "Appendix 1"
 }
+
+test "a part is found again by its key" (part: Part) { expect Part.from_key(part.key()) == part }
+
+test "a key that names no part is refused" {
+  key = each("", "chapter", "chapter-", "chapter-0", "chapter-9", "appendix-10000", "index-1")
+  expect Part.from_key(key) is none
+}

@@ -7,7 +7,7 @@ import ./grid { Entry }
 // Only the changes are saved. The grid is got by replaying them, so no save can make it unsound.
 // `best` is the fewest changes that the part has been won in.
 data Attempt { changes: List<Entry> = [], best: Int? = none }
-data Progress { attempts: Map<Text, Attempt> = Map() }
+data Progress { attempts: Map<Text, Attempt> = Map(), last_played: Text = "" }
 
 Attempt is Json
 Progress is Json
@@ -20,8 +20,11 @@ pub fn changes_in(part: Part) -> List<Entry> {
 
 pub fn best_in(part: Part) -> Int? { @saved.value.attempts.get(part.key())?.best }
 
+pub fn last_played() -> Part { Part.from_key(@saved.value.last_played) else :chapter(1) }
+
 pub fn save(part: Part, changes: [Entry], is_won: Bool = false) {
   @saved.change(progress => {
+    progress.last_played = part.key()
     edit attempt = progress.attempts.get_or_insert(part.key(), Attempt {})
     attempt.changes = changes
     if is_won {

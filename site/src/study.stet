@@ -60,6 +60,7 @@ pub view Study(part: Part) {
       <div class="after">
         <button on.click={return_to_desk()}>"Back to the desk"</button>
         <button on.click={Window.print()}>"Print"</button>
+        <a class="button primary" href={part.next().address()}>"On to {part.next().heading()}"</a>
       </div>
     } else {
       <Desk

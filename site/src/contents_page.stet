@@ -1,0 +1,48 @@
+// The table of contents, which shows how each chapter stands and opens any of them.
+import router
+import widgets/dialog
+import ./contents { Part, appendix_count, chapter_count }
+import ./progress
+
+pub view ContentsPage(current: Part, on.close) {
+  fn open_an_appendix() {
+    router.push(Part.appendix(1 + Random.below(appendix_count)).address())
+    on.close()
+  }
+
+  <dialog.Dialog class="leaf" aria-label="Contents" on.close={on.close()}>
+    <h2>"Contents"</h2>
+    <ol>
+      for number in 1..=chapter_count {
+        part = Part.chapter(number)
+        <li>
+          <a
+            href={part.address()}
+            aria-current={if part == current { "page" }}
+            on.click={on.close()}
+          >
+            <span class="numeral small-caps">{part.heading()}</span>
+            <span class="title">{part.open().title}</span>
+            <span class="standing" class.won={progress.best_in(part) is not none}>
+              {standing(part)}
+            </span>
+          </a>
+        </li>
+      }
+    </ol>
+    <p>"There are also {appendix_count.with_commas()} appendices. She stands by all of them."</p>
+    <footer>
+      <button on.click={open_an_appendix()}>"Open an appendix at random"</button>
+      <button on.click={on.close()}>"Close"</button>
+    </footer>
+  </dialog.Dialog>
+}
+
+fn standing(part: Part) -> Text {
+  if progress.best_in(part) is some(best) {
+    star = if best <= part.open().puzzle.par() { "★ " } else { "" }
+    return "{star}{best} footnotes"
+  }
+
+  if progress.changes_in(part).is_empty() { "disputed" } else { "in hand" }
+}
