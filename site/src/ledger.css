@@ -22,7 +22,9 @@ p { margin: 0 }
 
 .advice { display: grid; gap: 0.5rem; font-size: 1rem; line-height: 1.35 }
 
-ol { margin: 0; padding-left: 1.7rem; overflow-y: auto }
+/* A reversed column starts out scrolled to its end, where the latest change is. */
+.scroller { display: flex; flex-direction: column-reverse; max-height: 16rem; overflow-y: auto }
+ol { margin: 0; padding-left: 1.7rem }
 li { margin: 0; padding: 0.15rem 0; border-bottom: 1px solid #d5e4ef; font-style: italic; color: var(--blue-ink) }
 li::marker, del, small { font-style: normal; color: var(--faded-ink) }
 del { text-decoration-color: var(--red-ink) }

@@ -21,15 +21,17 @@ pub view Ledger(puzzle: Puzzle, trail: Trail, on.undo, on.start_again, on.publis
         </p>
       </div>
     } else {
-      <ol follow={trail.changes.size}>
-        for i, note in footnotes(trail) key i {
-          <li>
-            <del>{note.was}</del>
-            " {note.change.word}"
-            <small>{trail.start().shape.name_of(note.change.slot)}</small>
-          </li>
-        }
-      </ol>
+      <div class="scroller">
+        <ol>
+          for i, note in footnotes(trail) key i {
+            <li>
+              <del>{note.was}</del>
+              " {note.change.word}"
+              <small>{trail.start().shape.name_of(note.change.slot)}</small>
+            </li>
+          }
+        </ol>
+      </div>
     }
     <footer>
       <button class="small" disabled={trail.changes.is_empty()} on.click={on.undo()}>
