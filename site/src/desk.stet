@@ -4,8 +4,11 @@ import ./book_page { BookPage }
 import ./chapters { Chapter }
 import ./cutting { Cutting, clue_id }
 import ./grid { Entry }
+import ./hints { hint_for }
 import ./ledger { Ledger }
 import ./offers { Offer }
+import ./portrait { Historian }
+import ./remarks
 import ./shape { Slot }
 import ./trail { Trail }
 import ./word_card { WordCard }
@@ -24,11 +27,28 @@ pub view Desk(
   var selected: Slot? = none
   var pencilled: Offer? = none
 
+  // A hint is about one position, so these are the changes that had been made when it was asked
+  // for.
+  var hinted_at: List<Entry>? = none
+  var is_pressing = false
+
   live grid = trail.latest()
   live evidence = (if @hovered is none { @pinned } else { @hovered }).map(at => {
     statement = chapter.puzzle.book[at]
     Evidence { finding: statement.check(@grid), region: statement.region() }
   })
+
+  live hint = if @hinted_at == trail.changes { some(hint_for(chapter.puzzle, trail)) } else { none }
+  live remark = if @hint is some(hint) {
+    remarks.advice(hint, @grid.shape, is_pressed: @is_pressing)
+  } else {
+    remarks.reaction(chapter.puzzle.book, trail)
+  }
+
+  fn ask() {
+    @is_pressing = @hint is not none
+    @hinted_at = trail.changes
+  }
 
   fn select(slot: Slot) {
     if @selected != slot { @pencilled = none }
@@ -65,6 +85,7 @@ pub view Desk(
       on.select={select(value)}
     />
     <div class="side">
+      <Historian remark={@remark} on.ask={ask()}/>
       if @selected is some(slot) {
         <WordCard
           key={slot}

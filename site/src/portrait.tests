@@ -1,0 +1,42 @@
+import test_tabs { BrowserTab, css, open_tab }
+import ./playing { win_first_chapter, write }
+
+with test_tabs
+
+fn heard(tab: BrowserTab) -> Text {
+  "{tab.attribute(css(".portrait"), "data-mood") else ""}: {tab.texts(css(".speech p"))[0]}"
+}
+
+test "she counts the false claims, and her face follows the last change" {
+  tab = open_tab("/")
+  expect heard(tab) == "stern: The crossword is mistaken on three points. Kindly see to it."
+  write(tab, "2 Down, EWE", "eye")
+  expect heard(tab) == "mollified: The evidence is coming round. Two points remain."
+  write(tab, "2 Down, EYE", "ewe")
+  expect heard(tab) == "appalled: Think of my reputation! Three points remain."
+  write(tab, "6 Across, DOLT", "dart")
+  expect heard(tab) == "stern: I trust that was leading somewhere. Three points remain."
+  win_first_chapter(tab)
+  expect heard(tab) == "triumphant: There. Correct in every particular, as it always was."
+}
+
+test "a hint names the slot, then the word, and is dropped after a change" {
+  tab = open_tab("/")
+  tab.click("Ask for a hint")
+  expect heard(tab) == "stern: I remember 3 Across quite differently. Ask again if you must."
+  tab.click("Ask for a hint")
+  expect heard(tab) == "stern: 3 Across was WHEEL. I should have thought that was obvious."
+  write(tab, "3 Across, BLUES", "wheel")
+  expect heard(tab).ends_with("Two points remain.")
+  tab.click("Ask for a hint")
+  expect heard(tab).ends_with("Ask again if you must.")
+}
+
+test "a player who has strayed is told how far to go back" {
+  tab = open_tab("/?part=chapter-8")
+  write(tab, "2 Across, RAY", "rib")
+  write(tab, "9 Across, YAK", "yes")
+  write(tab, "9 Across, YES", "yet")
+  tab.click("Ask for a hint")
+  expect heard(tab) == "appalled: That is not how I remember it. Undo your last two changes."
+}
