@@ -51,7 +51,8 @@ pub view Board(
     for region in Region.all {
       <CompassPoint region={region} width={@width} is_cited={evidence?.region == region}/>
     }
-    if evidence is some(shown) { <Rings finding={shown.finding}/> }
+    // The rings are about the grid as it stands, so they'd mislead if drawn over pencilled letters.
+    if pencilled is none and evidence is some(shown) { <Rings finding={shown.finding}/> }
   </svg>
 }
 

@@ -1,4 +1,6 @@
 .book {
+  align-self: start;
+  min-height: 34rem;
   display: flex;
   flex-direction: column;
   padding: 1.1rem 1.5rem 1rem 2.1rem;

@@ -1,4 +1,5 @@
 .cutting {
+  align-self: start;
   padding: 0.5rem 0.8rem 1.2rem;
   background: linear-gradient(#0000 49.6%, #0000000d 50%, #fff3 50.4%, #0000 51%), var(--newsprint);
   /* The bottom edge is cut with pinking shears. */

@@ -2,7 +2,6 @@
   display: grid;
   grid-template-columns: minmax(0, 27rem) minmax(0, 28rem) minmax(0, 21rem);
   justify-content: center;
-  align-items: start;
   gap: 2rem;
 }
 

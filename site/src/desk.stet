@@ -10,6 +10,7 @@ import ./offers { Offer }
 import ./portrait { Historian }
 import ./remarks
 import ./shape { Slot }
+import ./stationery { Stationery }
 import ./trail { Trail }
 import ./word_card { WordCard }
 
@@ -103,6 +104,7 @@ pub view Desk(
           on.start_again={on.start_again()}
           on.publish={on.publish()}
         />
+        <Stationery/>
       }
     </div>
   </div>

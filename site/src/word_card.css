@@ -24,16 +24,9 @@ h2 b { font-size: 1.1rem }
 .tally { color: var(--faded-ink) }
 .objection { font-style: normal; color: var(--red-ink) }
 
-.offers { display: flex; min-height: 0; border-top: 1px solid #b9d2e4 }
-.offers :global([role="listbox"]) {
-  display: block;
-  flex: 1;
-  max-height: none;
-  margin: 0;
-  padding: 0;
-  overflow-y: auto;
-}
-.offers :global([role="option"]) { min-height: 0; padding: 0; border-radius: 0; background: none }
+.offers { min-height: 0; overflow-y: auto; border-top: 1px solid #b9d2e4 }
+.offers :global([role="listbox"]) { max-height: none; margin: 0; padding: 0; overflow: visible }
+.offers :global([role="option"]) { padding: 0; border-radius: 0; background: none }
 .browsing :global([aria-selected="true"]) { background: var(--highlighter) }
 
 .offer {

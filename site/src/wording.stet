@@ -9,7 +9,7 @@ pub fn sentence(statement: Statement, shape: Shape) -> Text {
   match statement {
     :letter_count(letter, 0) => "The letter {Char(letter)} was entirely unknown."
     :letter_count(letter, 1) => "There was exactly one {Char(letter)}."
-    :letter_count(letter, count) => "There were exactly {spelled(count)} {Char(letter)}s."
+    :letter_count(letter, count) => "There were exactly {spelled(count)} {plural_of(letter)}."
     :outnumbers(more, fewer) =>
       "The letter {Char(more)} was commoner than the letter {Char(fewer)}."
     :vowels_in(region, count) =>
@@ -28,10 +28,16 @@ pub fn sentence(statement: Statement, shape: Shape) -> Text {
   }
 }
 
+// Without an apostrophe, three of these would read as the words As, Is and Us.
+fn plural_of(letter: Ascii) -> Text {
+  if letter is 'A' | 'I' | 'U' { "{Char(letter)}’s" } else { "{Char(letter)}s" }
+}
+
 table verb_for(tag: Tag) -> Str {
   :animal    => "stood"
   :plant     => "grew"
   :food      => "was served"
+  :body      => "was found"
   :clothing  => "was worn"
   :tool      => "was used"
   :household => "was kept"

@@ -8,6 +8,7 @@ fn printed(statement: Statement) -> Text {
 
 test "claims about letters" {
   expect printed(:letter_count('E', 4)) == "There were exactly four Es. The grid has six."
+  expect printed(:letter_count('A', 2)) == "There were exactly two A’s. The grid has three."
   expect printed(:letter_count('S', 1)) == "There was exactly one S. The grid has none."
   expect printed(:letter_count('T', 0)) == "The letter T was entirely unknown. The grid has one."
   expect printed(:outnumbers('A', 'E'))
