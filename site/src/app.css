@@ -9,6 +9,13 @@ header button { color: var(--gilt); border: 1px solid #e6cd9255; background: non
 header button:hover { background: #fff2 }
 header :focus-visible { outline-color: var(--gilt) }
 
+@media (max-width: 42rem) {
+  .page { padding-inline: 0.8rem }
+  header { padding-block: 0.7rem 0.9rem }
+  h1 { font-size: 1.3rem }
+  hgroup p, header span { display: none }
+}
+
 @media print {
   header { display: none }
 }

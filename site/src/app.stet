@@ -15,12 +15,15 @@ view Page() {
   live part = Part.from_key(router.query("part") else "") else @resumed
 
   <div class="page light">
-    <header>
+    <header id="masthead">
       <hgroup>
         <h1>"The Book Is Never Wrong"</h1>
         <p>"It has been printed, so the crossword will have to change."</p>
       </hgroup>
-      <button on.click={@shows_contents = true}><Icon name={icons.book_open}/>"Contents"</button>
+      <button aria-label="Contents" on.click={@shows_contents = true}>
+        <Icon name={icons.book_open}/>
+        <span>"Contents"</span>
+      </button>
     </header>
     <main><Study key={@part.key()} part={@part}/></main>
     if @shows_contents {

@@ -1,4 +1,4 @@
-import test_tabs { css, open_tab }
+import test_tabs { css, open_tab, wait }
 
 with test_tabs
 
@@ -35,4 +35,16 @@ test "pointing at a claim about a region shades it, and rings the words there" {
     == ["185", "5", "50", "170"]
   tab.hover(css("h1"))
   expect tab.count(css(".region")) == 0
+}
+
+test "on a phone nothing overflows, and the card leaves the grid in view" {
+  set_time_limit(120s)
+  tab = open_tab("/?part=chapter-8")
+  tab.resize(360, 740)
+  expect not tab.overflows_horizontally(css("html"))
+  tab.click("9 Across, YAK")
+  wait(1s)
+  (board, card) = (tab.bounding_box(css(".board")), tab.bounding_box(css(".index-card")))
+  expect board.y >= 0.0 and board.y + board.height <= card.y + 1.0
+  expect card.x >= 0.0 and card.x + card.width <= 360.0
 }

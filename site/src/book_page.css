@@ -69,3 +69,10 @@ li { margin: 0 }
 .aside { margin-top: auto; font-size: 0.85rem; font-style: italic; text-align: center; color: var(--faded-ink) }
 
 @keyframes stamp { from { scale: 2.2; opacity: 0 } 70% { scale: 0.94 } }
+
+@media (max-width: 42rem) {
+  .book { min-height: 0; margin-right: 0.6rem; padding: 0.2rem 0.9rem 0.7rem 1.4rem }
+  .running-head { display: none }
+  h2 { font-size: 1.35rem }
+  .sentence, .opening { font-size: 1rem }
+}

@@ -12,7 +12,7 @@ pub view BookPage(
   edit pinned: Int?,
   edit hovered: Int?,
 ) {
-  <section class="book" aria-label="The book">
+  <section id="book" class="book" aria-label="The book">
     <p class="running-head small-caps">"A True History of the Crossword"</p>
     <hgroup>
       <p class="small-caps">{heading}</p>

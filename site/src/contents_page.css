@@ -17,7 +17,7 @@ a:hover, a[aria-current] { background: #fbe38a77 }
 .standing { font-style: italic; white-space: nowrap; color: var(--faded-ink) }
 .standing.won { color: var(--green-ink) }
 
-p { font-style: italic; text-align: center }
+p { margin-top: 0.8rem; font-style: italic; text-align: center }
 
 @media (max-width: 34rem) {
   a { flex-wrap: wrap; row-gap: 0 }

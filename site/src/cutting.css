@@ -32,3 +32,12 @@ b { font: 700 0.88rem "Helvetica Neue", Arial, "Liberation Sans", sans-serif }
 
 .puzzle :global(.square) { cursor: pointer }
 .puzzle :global(.square:not(.selected):hover .paper) { fill: #faefc2 }
+
+@media (max-width: 62rem) {
+  .puzzle:has(:global(.selected)) { scroll-margin-bottom: 44dvh }
+}
+
+@media (max-width: 42rem) {
+  .puzzle { max-width: max(15rem, 52dvh) }
+  .clue { min-height: 2rem }
+}

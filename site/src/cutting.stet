@@ -21,7 +21,7 @@ pub view Cutting(
   }
 
   <section class="cutting" aria-label="The crossword">
-    <div class="puzzle">
+    <div id="puzzle" class="puzzle">
       <Board
         grid={grid}
         original={original}

@@ -1,8 +1,29 @@
 .desk {
   display: grid;
-  grid-template-columns: minmax(0, 27rem) minmax(0, 28rem) minmax(0, 21rem);
+  grid-template-columns: minmax(0, 27fr) minmax(0, 28fr) minmax(18.5rem, 21fr);
   justify-content: center;
-  gap: 2rem;
+  gap: clamp(1.2rem, 4vw - 1.3rem, 2rem);
 }
 
 .side { display: flex; flex-direction: column; gap: 1rem; max-height: max(30rem, 100dvh - 6.5rem) }
+
+/* With less room, the word card lies over the bottom of the window. */
+@media (max-width: 62rem) {
+  .desk { grid-template-columns: repeat(2, minmax(0, 28rem)); gap: 1.4rem }
+  .desk:has(:global(.index-card)) { padding-bottom: 40dvh }
+  .side { display: contents }
+  .side :global(.historian) { order: -1; grid-column: 1 / -1 }
+  .side :global(.index-card) {
+    position: fixed;
+    inset: auto 0 0;
+    z-index: 1;
+    max-width: 32rem;
+    height: 44dvh;
+    margin: auto;
+    box-shadow: 0 -4px 24px #000a;
+  }
+}
+
+@media (max-width: 42rem) {
+  .desk { grid-template-columns: minmax(0, 28rem); gap: 1.2rem }
+}

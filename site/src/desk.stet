@@ -46,6 +46,13 @@ pub view Desk(
     remarks.reaction(chapter.puzzle.book, trail)
   }
 
+  // In a narrow window, the evidence for a claim may be out of sight.
+  task reveal_evidence {
+    restart on @pinned
+
+    if @pinned is not none { Window.scroll_into_view("puzzle") }
+  }
+
   fn ask() {
     @is_pressing = @hint is not none
     @hinted_at = trail.changes
@@ -54,6 +61,7 @@ pub view Desk(
   fn select(slot: Slot) {
     if @selected != slot { @pencilled = none }
     @selected = slot
+    Window.scroll_into_view("puzzle")
 
     // On a phone, the keyboard would cover the words to choose from.
     if not Window.matches_media("(pointer: coarse)") { Window.focus("letters") }
@@ -67,6 +75,7 @@ pub view Desk(
   fn write(change: Entry) {
     on.write(change)
     put_card_away()
+    Window.scroll_into_view("book")
   }
 
   <div class="desk" on.keydown.escape={put_card_away()}>

@@ -63,7 +63,7 @@ figcaption { font-size: 0.82rem; font-style: italic; text-align: center; color: 
 
 @media (max-width: 48rem) {
   .body { grid-template-columns: 1fr }
-  .seal { top: auto; right: -2rem; bottom: 1rem; width: 4.6rem }
+  .seal { position: static; display: block; width: 4.6rem; margin: 0.4rem 0 -2.6rem auto }
 }
 
 @media print {

@@ -51,3 +51,8 @@ footer, footer button { font-size: 0.85rem }
 [data-mood="appalled"] .mouth { fill: #4d1616 }
 
 @keyframes shudder { 25%, 75% { rotate: -5deg } 50% { rotate: 5deg } }
+
+@media (max-width: 62rem) {
+  .portrait { width: 4.8rem }
+  .speech { min-height: 5.6rem }
+}

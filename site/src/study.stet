@@ -34,6 +34,7 @@ pub view Study(part: Part) {
   fn publish() {
     @is_lingering = false
     Window.focus("offprint")
+    Window.scroll_to("masthead")
   }
 
   fn return_to_desk() {
