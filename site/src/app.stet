@@ -2,33 +2,54 @@
 import icons { Icon }
 import router
 import widgets/dialog
+import widgets/shortcuts
 import ./contents { Part }
 import ./contents_page { ContentsPage }
+import ./preface { Command, Preface, commands }
 import ./progress
 import ./study { Study }
+
+type Leaf = contents | preface
 
 view Page() {
   // This is read just once, so that playing in another tab doesn't turn this one's page.
   var resumed = progress.last_played()
-  var shows_contents = false
+  var open_leaf: Leaf? = none
+  var listener = shortcuts.Listener()
 
   live part = Part.from_key(router.query("part") else "") else @resumed
 
-  <div class="page light">
+  fn run(command: Command) {
+    match command {
+      :undo => progress.undo(@part)
+      :contents => @open_leaf = :contents
+      :preface => @open_leaf = :preface
+    }
+  }
+
+  <div
+    class="page light"
+    on.keydown={if @listener.press(event, commands) is some(command) { run(command) }}
+  >
     <header id="masthead">
       <hgroup>
         <h1>"The Book Is Never Wrong"</h1>
         <p>"It has been printed, so the crossword will have to change."</p>
       </hgroup>
-      <button aria-label="Contents" on.click={@shows_contents = true}>
+      <button aria-label="How to play" on.click={run(:preface)}>
+        <Icon name={icons.feather}/>
+        <span>"How to play"</span>
+      </button>
+      <button aria-label="Contents" on.click={run(:contents)}>
         <Icon name={icons.book_open}/>
         <span>"Contents"</span>
       </button>
     </header>
     <main><Study key={@part.key()} part={@part}/></main>
-    if @shows_contents {
-      <ContentsPage current={@part} on.close={@shows_contents = false}/>
+    if @open_leaf == :contents {
+      <ContentsPage current={@part} on.close={@open_leaf = none}/>
     }
+    if @open_leaf == :preface { <Preface on.close={@open_leaf = none}/> }
     <dialog.ConfirmDialog/>
   </div>
 }

@@ -1,4 +1,5 @@
-import test_tabs { css, open_tab, wait }
+import test_tabs { css, open_tab, role, wait }
+import ./playing { letters, write }
 
 with test_tabs
 
@@ -47,4 +48,22 @@ test "on a phone nothing overflows, and the card leaves the grid in view" {
   (board, card) = (tab.bounding_box(css(".board")), tab.bounding_box(css(".index-card")))
   expect board.y >= 0.0 and board.y + board.height <= card.y + 1.0
   expect card.x >= 0.0 and card.x + card.width <= 360.0
+}
+
+test "the keys undo a change and open the leaves, but not while a word is being typed" {
+  tab = open_tab("/")
+  write(tab, "2 Down, EWE", "eye")
+  tab.click("1 Across, HAZE")
+  tab.press("c")
+  tab.press("ctrl+z")
+  expect tab.count(role(:dialog)) == 0 and letters(tab) == "HAZEOYBLUESIODOLT"
+  tab.press("escape")
+  tab.press("ctrl+z")
+  tab.press("ctrl+z")
+  expect letters(tab) == "HAZEOWBLUESIODOLT"
+  tab.press("?")
+  expect tab.is_visible("Notes for the Assistant")
+  tab.click("Very good")
+  tab.press("c")
+  expect tab.texts(css("dialog h2")) == ["Contents"]
 }

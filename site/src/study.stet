@@ -17,8 +17,7 @@ pub view Study(part: Part) {
   live is_won = agrees(@chapter.puzzle.book, @trail.latest())
 
   fn write(change: Entry) {
-    longer = Trail.replay(@trail.start(), @trail.changes + [change])
-    progress.save(part, longer.changes, is_won: agrees(@chapter.puzzle.book, longer.latest()))
+    progress.write(part, change)
     if @is_won { publish_shortly() }
   }
 
@@ -43,15 +42,11 @@ pub view Study(part: Part) {
     Window.focus("ledger")
   }
 
-  fn undo() {
-    progress.save(part, @trail.changes.first_items(max(@trail.changes.size - 1, 0)))
-  }
-
   action start_again() {
     skip if running
 
     if await dialog.confirm("Peel off every change?", accept: "Peel them off") {
-      progress.save(part, [])
+      progress.start_again(part)
     }
   }
 
@@ -69,7 +64,7 @@ pub view Study(part: Part) {
         chapter={@chapter}
         trail={@trail}
         on.write={write(value)}
-        on.undo={undo()}
+        on.undo={progress.undo(part)}
         on.start_again={start_again()}
         on.publish={publish()}
       />

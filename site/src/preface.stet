@@ -1,0 +1,43 @@
+// The rules of the game, including the fine print on how the claims are read.
+import widgets/dialog
+import widgets/shortcuts
+
+pub type Command = undo | contents | preface
+
+pub const commands: List<shortcuts.Command<Command>> = [
+  shortcuts.Command { id: :undo, label: "Undo the last change", keys: "mod+z" },
+  shortcuts.Command { id: :contents, label: "Open the contents", keys: "c" },
+  shortcuts.Command { id: :preface, label: "Open this page", keys: "?" },
+]
+
+pub view Preface(on.close) {
+  <dialog.Dialog class="leaf" aria-label="How to play" on.close={on.close()}>
+    <h2 tabindex="-1" autofocus>"Notes for the Assistant"</h2>
+    <p>
+      "Dame Augusta has published her history of the crossword. Where the crosswords disagree with it, you are to correct the crosswords."
+    </p>
+    <ol>
+      <li>
+        <b>"Replace one word at a time,"</b>" with another from the list. No word may appear twice."
+      </li>
+      <li>
+        <b>"Keep every crossing sound."</b>
+        " You may alter a shared letter if the other word becomes a listed word too, as when CAT becomes CAR and turns TOE into ROE. That is still one change."
+      </li>
+      <li>
+        <b>"Make every claim true at once."</b>" Each change costs a footnote, unless you undo it."
+      </li>
+    </ol>
+    <h3 class="small-caps">"The fine print"</h3>
+    <ul>
+      <li>
+        "The north is the top two rows, and likewise round the compass. A word is there if any of its letters is."
+      </li>
+      <li>"A letter where two words cross is counted once. Y is not a vowel."</li>
+      <li>"A word is whatever its tags say, and nothing else."</li>
+      <li>"Search by letters or by subject to see the blocked words, and what blocks them."</li>
+    </ul>
+    <div class="wide-only"><shortcuts.Sheet commands={commands}/></div>
+    <footer><button class="primary" on.click={on.close()}>"Very good"</button></footer>
+  </dialog.Dialog>
+}
