@@ -23,6 +23,7 @@ h3 { margin-bottom: 0.2rem; border-bottom: 2px solid var(--ink) }
   text-align: start;
   color: var(--ink);
 }
+.clue:focus-visible { outline-offset: -1px }
 .clue:hover { background: #fbe38a66 }
 .clue[aria-pressed="true"] { background: var(--highlighter) }
 

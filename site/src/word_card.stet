@@ -80,6 +80,8 @@ pub view WordCard(grid: Grid, slot: Slot, on.pencil: Offer?, on.write: Entry, on
         value={edit @letters}
         on.input={search_again()}
         on.keydown={press_key(event)}
+        on.focus={@is_browsing = not @letters.is_blank()}
+        on.blur={@is_browsing = false}
       />
       <select aria-label="Subject" value={edit @tag} on.change={search_again()}>
         <option value="">"any subject"</option>

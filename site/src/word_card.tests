@@ -103,3 +103,15 @@ test "Enter writes nothing until a word has been reached with the keys" {
   tab.press("enter")
   expect tab.is_focused("2 Down, {first_two[1]}")
 }
+
+test "the pencil gives way to a claim's evidence, and a typed word can still be entered" {
+  tab = open_tab("/")
+  tab.click("3 Across, BLUES")
+  tab.type("Letters or a word", "wheel")
+  tab.click(css(".book li:nth-child(1) button"))
+  expect tab.count(css(".pencil")) == 0 and tab.count(css(".ring")) == 2
+  tab.click("Letters or a word")
+  expect tab.count(css(".pencil")) == 4 and tab.count(css(".ring")) == 0
+  tab.press("enter")
+  expect tab.count(css(".ring")) == 3
+}
