@@ -1,4 +1,5 @@
 import test_tabs { css, open_tab }
+import ./contents { Part }
 import ./playing { letters, verdicts, write }
 
 with test_tabs
@@ -71,4 +72,27 @@ test "play goes on when the browser can't save" {
   write(tab, "2 Down, EWE", "eye")
   write(tab, "1 Across, HAZE", "hare")
   expect letters(tab) == "HAREOYBLUESIODOLT"
+}
+
+test "every chapter can be won through the page, and its clues always match its squares" {
+  set_time_limit(120s)
+  part = Part.chapter(each(1..=8))
+  route = part.open().puzzle.route
+  tab = open_tab("/?part={part.key()}")
+  expect tab.count(css(".verdict", text: "False")) >= 3
+  for at, change in route.changes {
+    (before, after) = (route.grids[at], route.grids[at + 1])
+    write(tab, "{before.shape.name_of(change.slot)}, {before.word_at(change.slot)}", change.word)
+    squares = after.shape.open_squares
+    expect letters(tab).bytes == squares.map(square => u8(after.letter_at(square)))
+    expect tab.texts(css(".clue b")).sorted() == after.entries.map(entry => entry.word).sorted()
+  }
+
+  tab.click("Publish")
+  expect tab.count(css(".footnotes li")) == route.changes.size
+}
+
+test "pressing and typing at random breaks nothing" {
+  set_time_limit(120s)
+  open_tab(each("/", "/?part=appendix-5")).run_random_steps(120)
 }
