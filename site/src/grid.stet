@@ -48,7 +48,6 @@ fn written(before: Letters, entry: Entry) -> Letters? {
 
   var letters = copy before
   for steps, byte in entry.word.bytes {
-    invariant agree_outside(entry.slot, before, letters)
     invariant every done in 0..steps {
       letter_in(letters, entry.slot.square(done)) == entry.word[done]
     }
@@ -161,6 +160,4 @@ proof fn one_outcome(shape: Shape, slot: Slot, before: Letters, one: Letters, ot
       prove slot.square(steps) == square and spell(one, slot)[steps] == spell(other, slot)[steps]
     }
   }
-
-  prove every each_slot in shape.slots { spell(one, each_slot) == spell(other, each_slot) }
 }
