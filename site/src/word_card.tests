@@ -115,3 +115,13 @@ test "the pencil gives way to a claim's evidence, and a typed word can still be 
   tab.press("enter")
   expect tab.count(css(".ring")) == 3
 }
+
+test "each word is shown with its own tags, in the clues and on the card" {
+  tab = open_tab("/")
+  tab.click("1 Across, HAZE")
+  tab.type("Letters or a word", "hake")
+  expect tab.texts(css(".offer .tag")) == ["animal", "refreshment"]
+  tab.press("enter")
+  expect tab.texts(css(".clue .tag")).join(", ")
+    == "animal, refreshment, musical term, person, household object, animal, household object, person"
+}
