@@ -148,11 +148,35 @@ pub proof fn only_listed_words(grid: Grid, slot: Slot) {
   claim lexicon.is_listed(grid.word_at(slot))
 }
 
+// Whether two grids look the same.
+pub spec fn is_alike(one: Grid, other: Grid) -> Bool {
+  one.shape == other.shape and every square: Square {
+    one.letter_at(square) == other.letter_at(square)
+  }
+}
+
+// A change that's legal in one grid is legal in any that looks the same, and has the same outcome.
+pub proof fn same_change(one: Grid, other: Grid, entry: Entry, after: Grid) {
+  require is_alike(one, other) and is_change(one, entry, after)
+  claim is_change(other, entry, after)
+  claim every outcome: Grid {
+    if is_change(other, entry, outcome) { is_alike(after, outcome) }
+  }
+
+  prove one.word_at(entry.slot) == other.word_at(entry.slot)
+  prove every outcome: Grid {
+    if is_change(other, entry, outcome) { is_alike(after, outcome) }
+  } by {
+    one_outcome(other.shape, entry.slot, other.letters, after.letters, outcome.letters)
+  }
+}
+
 // There's only one way to write a word into a slot.
 proof fn one_outcome(shape: Shape, slot: Slot, before: Letters, one: Letters, other: Letters) {
   require spell(one, slot) == spell(other, slot)
   require agree_outside(slot, before, one) and agree_outside(slot, before, other)
   claim read_entries(shape, one) == read_entries(shape, other)
+  claim every square: Square { letter_in(one, square) == letter_in(other, square) }
 
   prove every square: Square { letter_in(one, square) == letter_in(other, square) } by {
     if slot.covers(square) {

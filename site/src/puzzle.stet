@@ -15,6 +15,8 @@ const min_false_at_start = 3
 
 pub fn Puzzle.of(book: [Statement], route: Trail) -> Puzzle? {
   claim if result is some(puzzle) { puzzle.book == book and puzzle.route == route }
+  claim (result is not none)
+    == (agrees(book, route.latest()) and count_false(book, route.start()) >= 3)
 
   if not agrees(book, route.latest()) { return none }
   if count_false(book, route.start()) < min_false_at_start { return none }

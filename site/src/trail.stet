@@ -1,5 +1,5 @@
 // A crossword's history: the grid as it was found, and as it stood after each change.
-import ./grid { Entry, Grid, Refusal, is_change }
+import ./grid { Entry, Grid, Refusal, is_alike, is_change, same_change }
 
 pub type Trail { pub readonly grids: List<Grid>, pub readonly changes: List<Entry> }
   // Each grid comes from the one before it by a legal change.
@@ -12,6 +12,11 @@ pub fn Trail.new(start: Grid) -> Trail { Trail { grids: [start], changes: [] } }
 pub fn Trail.replay(start: Grid, changes: [Entry]) -> Trail {
   claim result.start() == start
   claim result.changes.size <= changes.size and result.changes == changes[..result.changes.size]
+
+  // It never stops at a change that's legal.
+  claim if changes.get(result.changes.size) is some(dropped) {
+    every after: Grid { not is_change(result.latest(), dropped, after) }
+  }
 
   var trail = Trail(start)
   for change in changes {
@@ -31,8 +36,42 @@ pub fn Trail.add(edit self, change: Entry) fails Refusal {
     @changes == old @changes + [change] and @grids[..@changes.size] == old @grids
   }
 
+  // No legal change is refused.
+  claim every after: Grid {
+    if is_change(old @latest(), change, after) { succeeds }
+  }
+
   @grids.push(@latest().with_entry(change))
   @changes.push(change)
+}
+
+// Only the changes are saved, and they're enough: replaying a history's changes loses none of them,
+// and ends at the same letters.
+pub proof fn replay_restores(played: Trail) {
+  spec restored = Trail.replay(played.start(), played.changes)
+  claim restored.changes == played.changes
+  claim is_alike(restored.latest(), played.latest())
+
+  keep_step(played, restored, restored.changes.size)
+  if restored.changes.size < played.changes.size {
+    spec at = restored.changes.size
+    prove is_change(restored.latest(), played.changes[at], played.grids[at + 1]) by {
+      same_change(played.grids[at], restored.latest(), played.changes[at], played.grids[at + 1])
+    }
+  }
+}
+
+// Two histories that begin with the same grid and the same changes have the same letters.
+proof fn keep_step(one: Trail, other: Trail, count: Int) {
+  require 0 <= count <= one.changes.size and count <= other.changes.size
+  require one.start() == other.start() and one.changes[..count] == other.changes[..count]
+  claim is_alike(one.grids[count], other.grids[count])
+
+  if count > 0 {
+    spec at = count - 1
+    keep_step(one, other, at)
+    same_change(one.grids[at], other.grids[at], one.changes[at], one.grids[count])
+  }
 }
 
 // A word that a change replaced, with what replaced it.

@@ -16,3 +16,13 @@ test "the knock-ons are the crossing words that changed" {
   cot = entry_in(start, "1 Across", "COT")
   expect knock_ons(start, cot, start.with_entry(cot)).is_empty()
 }
+
+test "a refused change leaves the trail as it was, and the next legal one is still taken" {
+  start = grid_of(sample_rows)
+  var trail = Trail.replay(start, [entry_in(start, "1 Across", "CAR")])
+  before = copy trail
+  expect trail.add(entry_in(start, "1 Across", "CAR")) fails Refusal.unchanged
+  expect trail == before
+  trail.add(entry_in(start, "1 Across", "CAT"))
+  expect trail.changes.size == 2 and trail.latest().entries == start.entries
+}
