@@ -89,15 +89,43 @@ fn fault_in(entries: [Entry]) -> Refusal? {
 
 // Reads a picture in which '#' is a black square. It's none unless the crossword is sound.
 pub fn Grid.of(rows: [Str]) -> Grid? {
+  claim if result is some(grid) { is_picture_of(rows, grid) }
+
+  // No picture of a sound crossword is refused.
+  claim every grid: Grid {
+    if is_picture_of(rows, grid) { result is not none }
+  }
+
   shape = try Shape.of(rows)
   var letters = Letters()
-  for square in shape.open_squares {
+  for at, square in shape.open_squares {
+    invariant every done in shape.open_squares[..at] {
+      letter_in(letters, done) == rows[done.row][done.column]
+    }
+
     letters[square] = try Ascii.of(rows[square.row][square.column])
   }
 
   entries = read_entries(shape, letters)
+  prove every grid: Grid {
+    if is_picture_of(rows, grid) { grid.entries == entries }
+  } by {
+    prove every slot in shape.slots { spell(grid.letters, slot) == spell(letters, slot) } by {
+      prove is_run(shape.open_squares, slot)
+      prove every steps in 0..slot.length {
+        letter_in(grid.letters, slot.square(steps)) == letter_in(letters, slot.square(steps))
+      }
+    }
+  }
+
   if fault_in(entries) is not none { return none }
   Grid { shape: Frozen.of(shape), letters, entries }
+}
+
+spec fn is_picture_of(rows: [Str], grid: Grid) -> Bool {
+  Shape.of(rows) == some(grid.shape.value) and every square in grid.shape.open_squares {
+    grid.letter_at(square) == rows[square.row][square.column]
+  }
 }
 
 pub fn Grid.letter_at(self, square: Square) -> Ascii { letter_in(@letters, square) }
@@ -150,9 +178,8 @@ pub proof fn only_listed_words(grid: Grid, slot: Slot) {
 
 // Whether two grids look the same.
 pub spec fn is_alike(one: Grid, other: Grid) -> Bool {
-  one.shape == other.shape and every square: Square {
-    one.letter_at(square) == other.letter_at(square)
-  }
+  one.shape == other.shape
+    and every square: Square { one.letter_at(square) == other.letter_at(square) }
 }
 
 // A change that's legal in one grid is legal in any that looks the same, and has the same outcome.

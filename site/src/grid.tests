@@ -44,3 +44,12 @@ test "a picture with an unlisted or repeated word isn't a grid" {
   expect Grid.of(["CAT", "##X", "COP"]) is none
   expect Grid.of(["CAT", "##A", "CAT"]) is none
 }
+
+test "a grid spells its picture, and lists its words by their numbers" {
+  grid = grid_of(sample_rows)
+  expect grid.shape.open_squares.map(square => u8(grid.letter_at(square)))
+    == "CATPROAEEELEEPEAR".bytes
+  expect grid.entries.map(entry => "{grid.shape.name_of(entry.slot)} {entry.word}") == [
+    "1 Across CAT", "1 Down CREEP", "2 Down TOE", "3 Down PALE", "4 Across EEL", "5 Across PEAR",
+  ]
+}
