@@ -87,11 +87,75 @@ pub spec fn Statement.holds(self, grid: Grid) -> Bool {
   }
 }
 
+// The squares that bear on a statement, whichever way its verdict goes.
+spec fn Statement.concerns_square(self, grid: Grid, square: Square) -> Bool {
+  found = grid.letter_at(square)
+  match self {
+    :letter_count(letter, _) => found == letter
+    :outnumbers(more, fewer) => found == more or found == fewer
+    :vowels_in(region, _) => region.contains(grid, square) and is_vowel(found)
+    else => false
+  }
+}
+
+// The words that bear on it.
+spec fn Statement.concerns_entry(self, grid: Grid, entry: Entry) -> Bool {
+  match self {
+    :letter_count(_, _) | :outnumbers(_, _) | :vowels_in(_, _) => false
+    :initial_count(letter, _) => entry.word.get(0) == letter
+    :doubled_count(_) => has_double(entry.word)
+    :tag_count(tag, _) => has_tag(entry.word, tag)
+    :none_in(tag, region) | :some_in(tag, region) =>
+      has_tag(entry.word, tag) and touches(grid, entry.slot, region)
+    :tag_at(_, slot) => entry.slot == slot
+    :crossing(one, other) => has_tag(entry.word, one) or has_tag(entry.word, other)
+    :longest_last => any longest in grid.entries {
+      is_longest(grid, longest) and longest.word <= entry.word
+    }
+    :longest_first => any longest in grid.entries {
+      is_longest(grid, longest) and entry.word <= longest.word
+    }
+    :in_order(direction) => entry.slot.direction == direction
+  }
+}
+
+// The evidence is all that bears on a statement, and nothing else. But where two subjects do cross,
+// it's one pair of words that shows it.
+spec fn Statement.is_shown_by(self, grid: Grid, entries: [Entry]) -> Bool {
+  if self is :crossing(one, other) and @holds(grid) {
+    return entries is [a, b]
+      and grid.entries.has(a)
+      and grid.entries.has(b)
+      and has_tag(a.word, one)
+      and has_tag(b.word, other)
+      and a.slot.crosses(b.slot)
+  }
+
+  every entry: Entry {
+    entries.has(entry) == (grid.entries.has(entry) and @concerns_entry(grid, entry))
+  }
+}
+
 // Each verdict is worked out from the evidence that's shown for it.
 pub fn Statement.check(self, grid: Grid) -> Finding {
   claim result.is_true == @holds(grid)
   claim every entry in result.entries { grid.entries.has(entry) }
   claim every square in result.squares { grid.shape.open_squares.has(square) }
+  claim @is_shown_by(grid, result.entries)
+  claim every square in grid.shape.open_squares {
+    result.squares.has(square) == @concerns_square(grid, square)
+  }
+
+  // The note under a claim counts its evidence, and that count is the one that decides the verdict.
+  claim match self {
+    :letter_count(_, count) | :vowels_in(_, count) =>
+      result.is_true == (result.squares.size == count)
+    :initial_count(_, count) | :doubled_count(count) | :tag_count(_, count) =>
+      result.is_true == (result.entries.size == count)
+    :none_in(_, _) => result.is_true == result.entries.is_empty()
+    :some_in(_, _) => result.is_true != result.entries.is_empty()
+    else => true
+  }
 
   match self {
     :letter_count(letter, count) => {
@@ -138,6 +202,7 @@ fn at_least_one(take entries: List<Entry>) -> Finding {
 // The evidence is the words that cross, or failing that, all that have either tag.
 fn check_crossing(grid: Grid, one: Tag, other: Tag) -> Finding {
   claim result.is_true == Statement.crossing(one, other).holds(grid)
+  claim Statement.crossing(one, other).is_shown_by(grid, result.entries)
   claim result.squares.is_empty() and every entry in result.entries { grid.entries.has(entry) }
 
   for a in grid.entries {
@@ -156,6 +221,7 @@ fn check_crossing(grid: Grid, one: Tag, other: Tag) -> Finding {
 fn check_longest(grid: Grid, comes_last: Bool = true) -> Finding {
   spec statement = if comes_last { Statement.longest_last } else { Statement.longest_first }
   claim result.is_true == statement.holds(grid)
+  claim statement.is_shown_by(grid, result.entries)
   claim result.squares.is_empty() and every entry in result.entries { grid.entries.has(entry) }
 
   longest = grid.entries.filter(entry => is_longest(grid, entry))
