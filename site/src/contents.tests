@@ -37,3 +37,13 @@ test "a key that names no part is refused" {
   key = each("", "chapter", "chapter-", "chapter-0", "chapter-9", "appendix-10000", "index-1")
   expect Part.from_key(key) is none
 }
+
+// The note under such a claim would misname the evidence if two words tied.
+test "a chapter speaks of the longest word only if it has just one" {
+  for chapter in chapters {
+    if chapter.puzzle.book.any(statement => statement is :longest_last | :longest_first) {
+      lengths = chapter.puzzle.start().shape.slots.map(slot => slot.length)
+      expect lengths.count(length => lengths.max() == length) == 1
+    }
+  }
+}

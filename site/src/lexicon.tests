@@ -25,3 +25,10 @@ test "a word with a subject has none of the leftover tags" {
     expect tags_of(word).size == 1 or tags_of(word).all(tag => subjects.has(tag))
   }
 }
+
+test "the words of each length are all the listed ones, in order" {
+  length = each(0..=7)
+  words = words_of_length(length)
+  expect words.is_sorted() and words.all(word => word.size == length and is_listed(word))
+  expect Set.of(words).size == tags_by_word.count((word, _) => word.size == length)
+}
