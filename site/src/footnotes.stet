@@ -1,9 +1,9 @@
 // The published page: the book's claims run together as prose, with a footnote for every change.
 import ./excuses
-import ./grid { Entry }
-import ./shape { Shape }
+import ./grid { Entry, is_change, lists_its_words }
+import ./shape { Shape, Slot }
 import ./statement { Statement }
-import ./trail { Revision, Trail, knock_ons }
+import ./trail { Revision, Trail, are_knock_ons, knock_ons }
 import ./wording
 
 pub data Footnote { was: Text, change: Entry, knock_ons: List<Revision>, excuse: Text }
@@ -18,6 +18,11 @@ pub fn footnotes(trail: Trail) -> List<Footnote> {
     note.change == trail.changes[at] and note.was == trail.grids[at].word_at(note.change.slot)
   }
 
+  // It also owns up to each crossing word that went with it.
+  claim every at, note in result {
+    are_knock_ons(note.knock_ons, trail.grids[at], note.change, trail.grids[at + 1])
+  }
+
   var notes = List<Footnote>()
   for at, change in trail.changes {
     was = trail.grids[at].word_at(change.slot)
@@ -30,6 +35,22 @@ pub fn footnotes(trail: Trail) -> List<Footnote> {
   }
 
   notes
+}
+
+// No word in the grid is ever altered without a footnote that gives its old and new readings.
+pub proof fn nothing_is_hidden(trail: Trail, at: Int, slot: Slot) {
+  require 0 <= at < trail.changes.size and trail.grids[at].shape.slots.has(slot)
+
+  spec was = trail.grids[at].word_at(slot)
+  spec now = Entry { slot, word: trail.grids[at + 1].word_at(slot) }
+  claim if footnotes(trail) returns notes {
+    was == now.word
+      or (notes[at].was == was and notes[at].change == now)
+      or notes[at].knock_ons.has(Revision { was, now })
+  }
+
+  prove is_change(trail.grids[at], trail.changes[at], trail.grids[at + 1])
+  proof lists_its_words(trail.grids[at + 1], slot)
 }
 
 // No excuse is used twice while there's a fresh one.
@@ -58,17 +79,40 @@ pub fn Footnote.text(self, shape: Shape) -> Text {
 // in that order, so that the marks count up. A change that settled nothing hangs on the sentence
 // before.
 pub fn passages(opening: Str, book: [Statement], trail: Trail) -> List<Passage> {
+  // Each footnote is marked once, and the marks count up.
+  claim result.flat_map(passage => passage.marks) == range_list(1, trail.changes.size + 1)
+
   var found: List<Passage> = [Passage { text: opening }]
-  for number in 1..=trail.changes.size {
+  for number in 1..trail.changes.size + 1 {
+    invariant found.size > 0 and found.flat_map(passage => passage.marks) == range_list(1, number)
+
     found += settled_by(number, book, trail)
+    spec unmarked = found
     found[found.size - 1].marks.push(number)
+    proof marks_at_end(unmarked, found, number)
   }
 
   found + settled_by(0, book, trail)
 }
 
+// A mark that's put on the last passage comes after all the others.
+proof fn marks_at_end(before: [Passage], after: [Passage], mark: Int) {
+  spec last = before.size - 1
+
+  require before.size == after.size > 0 and before[..last] == after[..last]
+  require after[last].marks == before[last].marks + [mark]
+
+  claim after.flat_map(passage => passage.marks)
+    == before.flat_map(passage => passage.marks) + [mark]
+
+  flat_map_join(before[..last], [before[last]], passage => passage.marks)
+  flat_map_join(after[..last], [after[last]], passage => passage.marks)
+}
+
 // The claims that have been true ever since change `number`, or from the start if that's 0.
 fn settled_by(number: Int, book: [Statement], trail: Trail) -> List<Passage> {
+  claim every passage in result { passage.marks.is_empty() }
+
   book
     .filter(statement => {
       last_false = trail.grids.find_last_where(grid => not statement.check(grid).is_true)

@@ -1,4 +1,6 @@
+import random
 import ./contents { Part }
+import ./fitting { moves_in }
 import ./samples { entry_in }
 
 // Plays these changes in the first chapter.
@@ -44,4 +46,30 @@ test "a finished page has each claim and each mark once, and no excuse twice" {
     == book.map(statement => wording.sentence(statement, route.start().shape)).sorted()
   expect page.flat_map(passage => passage.marks) == List.filled_by(route.changes.size, at => at + 1)
   expect Set.of(footnotes(route).map(note => note.excuse)).size == route.changes.size
+}
+
+// The words in capitals, which the English around them never uses.
+fn readings_in(text: Str) -> List<Text> {
+  words = text.replace(",", "").replace(".", "").words().list()
+  words
+    .filter(word => word.size > 1 and word.bytes.all(byte => byte is 'A'..='Z'))
+    .map(word => Text(word))
+}
+
+test "a reader can get from the old words to the new by the printed footnotes alone" (seed: u16) {
+  var rng = random.new(seed)
+  var trail = Trail(Part.chapter(1 + seed % 8).open().puzzle.start())
+  for _ in 0..20 {
+    slot = rng.choice(trail.start().shape.slots) else panic("there's no slot")
+    if rng.choice(moves_in(trail.latest(), slot)) is some(move) { trail.add(move.change) }
+  }
+
+  var words = trail.start().entries.map(entry => entry.word)
+  expect texts(trail).size == trail.changes.size
+  for at, text in texts(trail) {
+    corrections = Map.of(readings_in(text).chunks(2).list(), pair => (pair[0], pair[1]))
+    expect corrections.all((was, now) => words.has(was) and was != now)
+    words = words.map(word => corrections.get(word) else word)
+    expect words == trail.grids[at + 1].entries.map(entry => entry.word)
+  }
 }

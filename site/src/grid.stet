@@ -176,6 +176,12 @@ pub proof fn only_listed_words(grid: Grid, slot: Slot) {
   claim lexicon.is_listed(grid.word_at(slot))
 }
 
+// The list of entries leaves out no slot.
+pub proof fn lists_its_words(grid: Grid, slot: Slot) {
+  require grid.shape.slots.has(slot)
+  claim grid.entries.has(Entry { slot, word: grid.word_at(slot) })
+}
+
 // Whether two grids look the same.
 pub spec fn is_alike(one: Grid, other: Grid) -> Bool {
   one.shape == other.shape

@@ -79,7 +79,20 @@ pub data Revision { was: Text, now: Entry }
 
 // The crossing words that are altered when `change` turns `before` into `after`.
 pub fn knock_ons(before: Grid, change: Entry, after: Grid) -> List<Revision> {
+  claim are_knock_ons(result, before, change, after)
+
   after.entries
     .filter(entry => entry.slot != change.slot and entry.word != before.word_at(entry.slot))
     .map(entry => Revision { was: before.word_at(entry.slot), now: entry })
+}
+
+// Whether these are all the other words that were altered, each as it was and as it became.
+pub spec fn are_knock_ons(revisions: [Revision], before: Grid, change: Entry, after: Grid) -> Bool {
+  every revision: Revision {
+    revisions.has(revision)
+      == (after.entries.has(revision.now)
+        and revision.now.slot != change.slot
+        and revision.was == before.word_at(revision.now.slot)
+        and revision.was != revision.now.word)
+  }
 }
