@@ -4,8 +4,9 @@
 import random
 import ./grid { Grid }
 import ./lexicon { Tag, tags_of }
+import ./samples { picture_of }
 import ./setter
-import ./shape { Direction, Square }
+import ./shape { Direction }
 import ./statement { Region, Statement }
 
 type Place = (Int, Int)
@@ -13,17 +14,6 @@ data Word { text: Text, direction: Direction, places: List<Place> }
 
 // A verdict, with the words and the places that bear on it.
 data Reading { is_true: Bool, words: List<Word> = [], places: List<Place> = [] }
-
-fn picture_of(grid: Grid) -> List<Text> {
-  List.filled_by(grid.shape.size, row => {
-    List
-      .filled_by(grid.shape.size, column => {
-        square = Square { row, column }
-        if grid.shape.open_squares.has(square) { u8(grid.letter_at(square)) } else { '#' }
-      })
-      .utf8_lossy()
-  })
-}
 
 fn mark_at(rows: [Text], place: Place) -> u8 { rows.get(place.0)?.get(place.1) else '#' }
 
