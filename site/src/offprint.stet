@@ -1,21 +1,20 @@
 // The scholarly page that's published once the crossword agrees with the book.
 import ./board { Board }
-import ./chapters { Chapter }
 import ./footnotes { footnotes, passages }
-import ./trail { Trail }
+import ./puzzle { Win }
 import ./wording
 
-pub view Offprint(heading: Str, chapter: Chapter, trail: Trail) {
+pub view Offprint(heading: Str, title: Str, opening: Str, win: Win) {
   <article id="offprint" class="offprint" tabindex="-1" aria-label="The published page">
     <p class="running-head small-caps">"A True History of the Crossword · Second impression"</p>
     <hgroup>
       <p class="small-caps">{heading}</p>
-      <h2>{chapter.title}</h2>
+      <h2>{title}</h2>
       <p class="byline">"by Dame Augusta Quill, who has not altered a word"</p>
     </hgroup>
     <div class="body">
       <p class="prose">
-        for i, passage in passages(chapter.opening, chapter.puzzle.book, trail) key i {
+        for i, passage in passages(opening, win.puzzle.book, win.trail) key i {
           {passage.text}
           if not passage.marks.is_empty() {
             <sup>{passage.marks.map(mark => "{mark}").join(", ")}</sup>
@@ -25,15 +24,15 @@ pub view Offprint(heading: Str, chapter: Chapter, trail: Trail) {
         "The specimen, reproduced here, bears me out in every particular."
       </p>
       <figure>
-        <Board grid={trail.latest()} original={trail.start()}/>
+        <Board grid={win.trail.latest()} original={win.trail.start()}/>
         <figcaption>"The crossword, exactly as it has always been."</figcaption>
         <Seal/>
       </figure>
     </div>
     <ol class="footnotes" aria-label="Footnotes">
-      for i, note in footnotes(trail) key i { <li>{note.text(trail.start().shape)}</li> }
+      for i, note in footnotes(win.trail) key i { <li>{note.text(win.trail.start().shape)}</li> }
     </ol>
-    <p class="review">{review(trail.changes.size, chapter.puzzle.par())}</p>
+    <p class="review">{review(win.trail.changes.size, win.puzzle.par())}</p>
   </article>
 }
 

@@ -53,6 +53,26 @@ test "the player can go back to the desk, and stays there until they publish aga
   expect tab.count(css(".footnotes li")) == 3
 }
 
+test "the published page is withdrawn as soon as a claim is false again, whoever undid the change" {
+  (tab, other) = (open_tab("/"), open_tab("/"))
+  win_first_chapter(tab)
+  tab.click("Publish")
+  expect tab.count(css(".offprint")) == 1 and other.count(css(".offprint")) == 1
+  other.click("Back to the desk")
+  other.click("Undo")
+  expect tab.count(css(".offprint")) == 0 and verdicts(tab) == "True False True"
+  expect not tab.is_visible("Publish")
+}
+
+test "a win in one chapter publishes no other" {
+  tab = open_tab("/")
+  win_first_chapter(tab)
+  tab.click("Contents")
+  tab.click(css("dialog a", showing: "Dentist"))
+  wait(3s)
+  expect tab.count(css(".offprint")) == 0 and tab.count(css(".verdict")) == 5
+}
+
 test "beating par is remarked on" {
   expect review(2, 4) == "Two footnotes, where four were expected. The publishers are astonished."
 }

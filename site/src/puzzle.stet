@@ -41,6 +41,20 @@ pub fn count_false(book: [Statement], grid: Grid) -> Int {
   book.count(statement => not statement.check(grid).is_true)
 }
 
+// A puzzle, and a history that wins it. The published page can't be drawn without one.
+pub type Win { pub readonly puzzle: Puzzle, pub readonly trail: Trail }
+  claim @trail.start() == @puzzle.start()
+  claim every statement in @puzzle.book { statement.holds(@trail.latest()) }
+
+pub fn Win.of(puzzle: Puzzle, trail: Trail) -> Win? {
+  claim (result is not none)
+    == (trail.start() == puzzle.start() and agrees(puzzle.book, trail.latest()))
+  claim if result is some(win) { win.puzzle == puzzle and win.trail == trail }
+
+  if not agrees(puzzle.book, trail.latest()) or trail.start() != puzzle.start() { return none }
+  Win { puzzle, trail }
+}
+
 // Nobody is handed a puzzle that's won already, or one that's out of reach.
 pub proof fn is_worth_playing(puzzle: Puzzle) {
   claim not agrees(puzzle.book, puzzle.start())

@@ -21,3 +21,10 @@ test "a book has to be true at the end of its route" {
   expect Puzzle.of(turned + [:letter_count('E', 6)], route()) is not none
   expect Puzzle.of(turned + [:letter_count('E', 5)], route()) is none
 }
+
+test "a win has to begin at the puzzle's own crossword, and end with every claim true" {
+  puzzle = Puzzle.of(turned, route()) else panic("it's a puzzle")
+  expect Win.of(puzzle, route()) is not none
+  expect Win.of(puzzle, Trail(puzzle.start())) is none
+  expect Win.of(puzzle, Trail(route().latest())) is none
+}

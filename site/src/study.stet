@@ -5,7 +5,7 @@ import ./desk { Desk }
 import ./grid { Entry }
 import ./offprint { Offprint }
 import ./progress
-import ./puzzle { agrees }
+import ./puzzle { Win }
 import ./trail { Trail }
 
 pub view Study(part: Part) {
@@ -14,7 +14,8 @@ pub view Study(part: Part) {
 
   live chapter = part.open()
   live trail = Trail.replay(@chapter.puzzle.start(), progress.changes_in(part))
-  live is_won = agrees(@chapter.puzzle.book, @trail.latest())
+  live win = Win.of(@chapter.puzzle, @trail)
+  live is_won = @win is not none
 
   fn write(change: Entry) {
     progress.write(part, change)
@@ -51,8 +52,13 @@ pub view Study(part: Part) {
   }
 
   <div class="study">
-    if @is_won and not @is_lingering {
-      <Offprint heading={part.heading()} chapter={@chapter} trail={@trail}/>
+    if not @is_lingering and @win is some(win) {
+      <Offprint
+        heading={part.heading()}
+        title={@chapter.title}
+        opening={@chapter.opening}
+        win={win}
+      />
       <div class="after">
         <button on.click={return_to_desk()}>"Back to the desk"</button>
         <button on.click={Window.print()}>"Print"</button>
