@@ -9,6 +9,12 @@ import ./preface { Command, Preface, commands }
 import ./progress
 import ./study { Study }
 
+// No handler saves anything but a step of play, so they all keep to the rules in attempts.stet.
+claim never uses Storage.set except [progress.save]
+
+// Nobody's changes are all peeled off unless they've said yes to that.
+claim before progress.save(_, step) { step is not :start_again or dialog.confirm returned true }
+
 type Leaf = contents | preface
 
 view Page() {

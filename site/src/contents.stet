@@ -21,6 +21,8 @@ pub fn Part.heading(self) -> Text {
 
 // The part's name in addresses and in what's saved.
 pub fn Part.key(self) -> Text {
+  claim Part.from_key(result) == self
+
   match self {
     :chapter(number) => "chapter-{number}"
     :appendix(number) => "appendix-{number}"

@@ -188,6 +188,11 @@ pub spec fn is_alike(one: Grid, other: Grid) -> Bool {
     and every square: Square { one.letter_at(square) == other.letter_at(square) }
 }
 
+pub proof fn same_words(one: Grid, other: Grid) {
+  require is_alike(one, other)
+  claim one.entries == other.entries
+}
+
 // A change that's legal in one grid is legal in any that looks the same, and has the same outcome.
 pub proof fn same_change(one: Grid, other: Grid, entry: Entry, after: Grid) {
   require is_alike(one, other) and is_change(one, entry, after)

@@ -1,7 +1,7 @@
 // A crossword, and a book that disagrees with it but can be satisfied.
 import ./grid { Entry, Grid }
-import ./statement { Statement }
-import ./trail { Trail }
+import ./statement { Statement, same_verdict }
+import ./trail { Trail, keep_step }
 
 pub type Puzzle {
   pub readonly book: List<Statement>,
@@ -49,10 +49,42 @@ pub type Win { pub readonly puzzle: Puzzle, pub readonly trail: Trail }
 pub fn Win.of(puzzle: Puzzle, trail: Trail) -> Win? {
   claim (result is not none)
     == (trail.start() == puzzle.start() and agrees(puzzle.book, trail.latest()))
-  claim if result is some(win) { win.puzzle == puzzle and win.trail == trail }
+  claim if result is some(win) {
+    identical(win.puzzle, puzzle) and identical(win.trail, trail)
+  }
+
+  // If these changes have ever won the puzzle, they win it now.
+  claim every win: Win {
+    if is_replay_of(win, puzzle, trail) { result is not none }
+  }
+
+  prove every win: Win {
+    if is_replay_of(win, puzzle, trail) {
+      every statement in puzzle.book { statement.holds(trail.latest()) }
+    }
+  } by {
+    same_changes_win(win, trail)
+  }
 
   if not agrees(puzzle.book, trail.latest()) or trail.start() != puzzle.start() { return none }
   Win { puzzle, trail }
+}
+
+spec fn is_replay_of(win: Win, puzzle: Puzzle, trail: Trail) -> Bool {
+  identical(win.puzzle, puzzle)
+    and trail.start() == puzzle.start()
+    and trail.changes == win.trail.changes
+}
+
+// Whether a history wins depends only on its changes, so a win is still one when it's replayed.
+proof fn same_changes_win(win: Win, trail: Trail) {
+  require trail.start() == win.puzzle.start() and trail.changes == win.trail.changes
+  claim every statement in win.puzzle.book { statement.holds(trail.latest()) }
+
+  keep_step(win.trail, trail, trail.changes.size)
+  prove every statement in win.puzzle.book { statement.holds(trail.latest()) } by {
+    same_verdict(statement, win.trail.latest(), trail.latest())
+  }
 }
 
 // Nobody is handed a puzzle that's won already, or one that's out of reach.

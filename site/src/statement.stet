@@ -1,6 +1,6 @@
 // What the book can say about a crossword, and how each thing that it says is checked. The page
 // calls these claims, but that word is Stet's own.
-import ./grid { Entry, Grid }
+import ./grid { Entry, Grid, is_alike, same_words }
 import ./lexicon { Tag, has_tag }
 import ./shape { Direction, Slot, Square }
 
@@ -85,6 +85,14 @@ pub spec fn Statement.holds(self, grid: Grid) -> Bool {
         .is_sorted()
     }
   }
+}
+
+// A verdict depends on the grid as it stands, and not on how it got that way.
+pub proof fn same_verdict(statement: Statement, one: Grid, other: Grid) {
+  require is_alike(one, other)
+  claim statement.holds(one) == statement.holds(other)
+
+  same_words(one, other)
 }
 
 // The squares that bear on a statement, whichever way its verdict goes.

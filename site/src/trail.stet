@@ -10,7 +10,7 @@ pub fn Trail.new(start: Grid) -> Trail { Trail { grids: [start], changes: [] } }
 
 // Makes the changes in order, and stops at the first that isn't legal.
 pub fn Trail.replay(start: Grid, changes: [Entry]) -> Trail {
-  claim result.start() == start
+  claim identical(result.start(), start)
   claim result.changes.size <= changes.size and result.changes == changes[..result.changes.size]
 
   // It never stops at a change that's legal.
@@ -33,7 +33,7 @@ pub fn Trail.latest(self) -> read Grid { @grids[@changes.size] }
 pub fn Trail.add(edit self, change: Entry) fails Refusal {
   claim if fails { identical(self, old self) }
   claim if succeeds {
-    @changes == old @changes + [change] and @grids[..@changes.size] == old @grids
+    @changes == old @changes + [change] and identical(@grids[..@changes.size], old @grids)
   }
 
   // No legal change is refused.
@@ -43,6 +43,15 @@ pub fn Trail.add(edit self, change: Entry) fails Refusal {
 
   @grids.push(@latest().with_entry(change))
   @changes.push(change)
+}
+
+// Takes back the last change, if there is one.
+pub fn Trail.undo(edit self) {
+  claim @changes.size == max(old @changes.size - 1, 0)
+  claim @changes == (old @changes)[..@changes.size]
+    and identical(@grids, (old @grids)[..@grids.size])
+
+  if @changes.pop() is not none { _ = @grids.pop() }
 }
 
 // Only the changes are saved, and they're enough: replaying a history's changes loses none of them,
@@ -62,7 +71,7 @@ pub proof fn replay_restores(played: Trail) {
 }
 
 // Two histories that begin with the same grid and the same changes have the same letters.
-proof fn keep_step(one: Trail, other: Trail, count: Int) {
+pub proof fn keep_step(one: Trail, other: Trail, count: Int) {
   require 0 <= count <= one.changes.size and count <= other.changes.size
   require one.start() == other.start() and one.changes[..count] == other.changes[..count]
   claim is_alike(one.grids[count], other.grids[count])

@@ -1,0 +1,54 @@
+import ./samples { entry_in }
+
+const first = Part.chapter(1)
+
+fn write(edit progress: Progress, name: Str, word: Str) {
+  progress.take_step(first, :write(entry_in(first.open().puzzle.start(), name, word)))
+}
+
+fn standing(progress: Progress) -> (Int, Int?) {
+  (progress.changes_in(first).size, progress.best_in(first))
+}
+
+test "there's no score until the last claim is true, and a longer win doesn't replace it" {
+  var progress = Progress()
+  write(edit progress, "3 Across", "WHEEL")
+  write(edit progress, "1 Down", "DEW")
+  expect standing(progress) == (2, none)
+  write(edit progress, "1 Across", "FETA")
+  expect standing(progress) == (3, some(3))
+  write(edit progress, "6 Across", "DART")
+  expect standing(progress) == (4, some(3))
+  progress.take_step(first, :start_again)
+  expect standing(progress) == (0, some(3))
+}
+
+test "an illegal change isn't saved, and there's nothing to undo at the start" {
+  var progress = Progress()
+  write(edit progress, "1 Across", "HILL")
+  progress.take_step(first, :undo)
+  expect standing(progress) == (0, none)
+}
+
+test "an illegal change in a save isn't what gets undone, and what follows it earns no score" {
+  route = first.open().puzzle.route
+  forged = entry_in(route.start(), "6 Across", "XXXX")
+  var progress = Progress()
+  progress.attempts[first.key()] = Attempt {
+    changes: route.changes[..2] + [forged, route.changes[2]],
+  }
+
+  progress.take_step(first, :undo)
+  expect standing(progress) == (1, none)
+}
+
+test "a chapter and the appendix with its number are kept apart" {
+  var progress = Progress()
+  appendix = Part.appendix(1)
+  for change in appendix.open().puzzle.route.changes {
+    progress.take_step(appendix, :write(change))
+  }
+
+  expect progress.best_in(appendix) == 4 and progress.last_part() == appendix
+  expect standing(progress) == (0, none)
+}
