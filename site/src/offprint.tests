@@ -73,6 +73,20 @@ test "a win in one chapter publishes no other" {
   expect tab.count(css(".offprint")) == 0 and tab.count(css(".verdict")) == 5
 }
 
+test "a player who moves on before the press has run isn't scrolled away from the next puzzle" {
+  set_time_limit(120s)
+  tab = open_tab("/")
+  tab.resize(360, 640)
+  win_first_chapter(tab)
+  tab.click("Contents")
+  tab.click(css("dialog a", showing: "Dentist"))
+  tab.click("2 Down, URN")
+  wait(1s)
+  top = tab.bounding_box(css("#masthead")).y
+  wait(3s)
+  expect top < 0.0 and tab.bounding_box(css("#masthead")).y == top
+}
+
 test "beating par is remarked on" {
   expect review(2, 4) == "Two footnotes, where four were expected. The publishers are astonished."
 }

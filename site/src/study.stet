@@ -11,6 +11,7 @@ import ./trail { Trail }
 pub view Study(part: Part) {
   // Whether the desk is still showing, though the puzzle may have been won.
   var is_lingering = false
+  var is_press_starting = false
 
   live chapter = part.open()
   live trail = Trail.replay(@chapter.puzzle.start(), progress.changes_in(part))
@@ -19,15 +20,17 @@ pub view Study(part: Part) {
 
   fn write(change: Entry) {
     progress.write(part, change)
-    if @is_won { publish_shortly() }
+    if @is_won { (@is_lingering, @is_press_starting) = (true, true) }
   }
 
-  // The player gets a moment to see the last claim turn true.
-  action publish_shortly() {
-    restart if running
+  // The player gets a moment to see the last claim turn true. This is a task so that it stops if
+  // they turn to another part meanwhile.
+  task publish_shortly {
+    run while @is_press_starting
+    restart on @trail.changes
 
-    @is_lingering = true
     await sleep(2s)
+    @is_press_starting = false
     if @is_won { publish() }
   }
 
@@ -38,8 +41,7 @@ pub view Study(part: Part) {
   }
 
   fn return_to_desk() {
-    publish_shortly.stop()
-    @is_lingering = true
+    (@is_lingering, @is_press_starting) = (true, false)
     Window.focus("ledger")
   }
 
