@@ -1,5 +1,7 @@
-import test_tabs { css, open_tab }
+import test_tabs { BrowserTab, css, open_tab }
+import ./contents { Part }
 import ./playing { write }
+import ./wording
 
 with test_tabs
 
@@ -32,4 +34,56 @@ test "a claim's rings follow the grid, and take the colour of its verdict" {
   expect tab.count(css(".rings:not(.true) .ring")) == 7
   write(tab, "3 Across, BLUES", "wheel")
   expect tab.count(css(".ring")) == 1 and tab.count(css(".rings.true .ring")) == 1
+}
+
+// The squares inside each ring, worked out from where the ring is drawn. A square is 60 units wide.
+fn ringed(tab: BrowserTab) -> List<List<Square>> {
+  var rings = List<List<Square>>()
+  for number in 1..=tab.count(css(".ring")) {
+    ring = css(".ring:nth-child({number})")
+    if tab.attribute(ring, "transform") is some(shift) {
+      at = shift.trim_prefix("translate(").trim_suffix(")").words().list().map(units)
+      rings.push([Square { row: at[1] / 60, column: at[0] / 60 }])
+      continue
+    }
+
+    box = ["x", "y", "width", "height"].map(name => units(tab.attribute(ring, name) else ""))
+    var inside = List<Square>()
+    for row in box[1] / 60..=(box[1] + box[3]) / 60 {
+      for column in box[0] / 60..=(box[0] + box[2]) / 60 { inside.push(Square { row, column }) }
+    }
+
+    rings.push(inside)
+  }
+
+  rings
+}
+
+fn units(text: Str) -> Int { text.to_int() else panic("it isn't a number") }
+
+// Between them, these parts have every kind of claim.
+fn parts_shown() -> List<Part> {
+  List.filled_by(8, at => Part.chapter(at + 1)) + [:appendix(21), :appendix(28)]
+}
+
+test "every claim shows its own verdict, note and rings, before and after each change" {
+  set_time_limit(120s)
+  part = parts_shown()[each(0..parts_shown().size)]
+  puzzle = part.open().puzzle
+  tab = open_tab("/?part={part.key()}")
+  for turn, grid in puzzle.route.grids {
+    findings = puzzle.book.map(statement => statement.check(grid))
+    expect tab.texts(css(".verdict")).map(verdict => verdict == "True")
+      == findings.map(finding => finding.is_true)
+    for at, finding in findings {
+      tab.hover(css(".book li:nth-child({at + 1}) button"))
+      expect ringed(tab)
+        == finding.entries.map(entry => entry.slot.squares())
+          + finding.squares.map(square => [square].list())
+      expect tab.texts(css(".remark"))[at] == wording.remark(puzzle.book[at], finding, grid)
+    }
+
+    change = puzzle.route.changes.get(turn) else break
+    write(tab, "{grid.shape.name_of(change.slot)}, {grid.word_at(change.slot)}", change.word)
+  }
 }

@@ -1,4 +1,6 @@
+import random
 import ./samples { entry_in, grid_of, sample_rows, slot_named }
+import ./setter
 
 fn offered(search: Search) -> List<Offer> {
   grid = grid_of(sample_rows)
@@ -29,4 +31,25 @@ test "an offer says what else it would change, or what's in its way" {
   expect offers[0].prospect
     == :fits([Revision { was: "TOE", now: entry_in(grid, "2 Down", "ROE") }])
   expect offers[1].prospect == :blocked(:unlisted([entry_in(grid, "2 Down", "BOE")]))
+}
+
+test "the card says that a word fits just when trying it would work" {
+  var rng = random.new(2)
+  grid = setter.set_crossword(setter.patterns[each(0..setter.patterns.size)], edit rng)
+  for slot in grid.shape.slots {
+    var legal = List<Text>()
+    for word in lexicon.words_of_length(slot.length) {
+      _ = grid.with_entry(Entry { slot, word }) catch _ { continue }
+      legal.push(word)
+    }
+
+    expect fitting_words(grid, slot, Search {}) == legal
+    expect fitting_words(grid, slot, Search { letters: "a" }) == legal.filter(word => word.has('A'))
+    expect fitting_words(grid, slot, Search { tag: :animal })
+      == legal.filter(word => lexicon.tags_of(word).has(:animal))
+  }
+}
+
+fn fitting_words(grid: Grid, slot: Slot, search: Search) -> List<Text> {
+  offers_for(grid, slot, search).filter(offer => offer.fits()).map(offer => offer.change.word)
 }

@@ -62,3 +62,9 @@ test "a refusal says what's in the way" {
   expect objection_to("COAT") == "1 Across needs three letters."
   expect objection_to("CAT") == "CAT is there already."
 }
+
+test "and names a word that would be there twice" {
+  grid = grid_of(sample_rows)
+  expect objection(:repeated("EEL"), entry_in(grid, "2 Down", "EEL"), grid.shape)
+    == "EEL would be in the grid twice."
+}
