@@ -1,6 +1,6 @@
 // The published page: the book's claims run together as prose, with a footnote for every change.
 import ./excuses
-import ./grid { Entry, is_change, lists_its_words }
+import ./grid { Entry }
 import ./shape { Shape, Slot }
 import ./statement { Statement }
 import ./trail { Revision, Trail, are_knock_ons, knock_ons }
@@ -48,9 +48,6 @@ pub proof fn nothing_is_hidden(trail: Trail, at: Int, slot: Slot) {
       or (notes[at].was == was and notes[at].change == now)
       or notes[at].knock_ons.has(Revision { was, now })
   }
-
-  prove is_change(trail.grids[at], trail.changes[at], trail.grids[at + 1])
-  proof lists_its_words(trail.grids[at + 1], slot)
 }
 
 // No excuse is used twice while there's a fresh one.
@@ -104,9 +101,6 @@ proof fn marks_at_end(before: [Passage], after: [Passage], mark: Int) {
 
   claim after.flat_map(passage => passage.marks)
     == before.flat_map(passage => passage.marks) + [mark]
-
-  flat_map_join(before[..last], [before[last]], passage => passage.marks)
-  flat_map_join(after[..last], [after[last]], passage => passage.marks)
 }
 
 // The claims that have been true ever since change `number`, or from the start if that's 0.

@@ -176,18 +176,13 @@ pub proof fn only_listed_words(grid: Grid, slot: Slot) {
   claim lexicon.is_listed(grid.word_at(slot))
 }
 
-// The list of entries leaves out no slot.
-pub proof fn lists_its_words(grid: Grid, slot: Slot) {
-  require grid.shape.slots.has(slot)
-  claim grid.entries.has(Entry { slot, word: grid.word_at(slot) })
-}
-
 // Whether two grids look the same.
 pub spec fn is_alike(one: Grid, other: Grid) -> Bool {
   one.shape == other.shape
     and every square: Square { one.letter_at(square) == other.letter_at(square) }
 }
 
+// Grids that look the same have the same words.
 pub proof fn same_words(one: Grid, other: Grid) {
   require is_alike(one, other)
   claim one.entries == other.entries
@@ -201,7 +196,6 @@ pub proof fn same_change(one: Grid, other: Grid, entry: Entry, after: Grid) {
     if is_change(other, entry, outcome) { is_alike(after, outcome) }
   }
 
-  prove one.word_at(entry.slot) == other.word_at(entry.slot)
   prove every outcome: Grid {
     if is_change(other, entry, outcome) { is_alike(after, outcome) }
   } by {

@@ -113,8 +113,6 @@ pub fn Shape.of(rows: [Str]) -> Shape? {
 
   var open_squares = List<Square>()
   for row, text in rows {
-    invariant has_open_before(open_squares, rows, Square { row, column: 0 })
-
     for column, mark in text.bytes {
       invariant has_open_before(open_squares, rows, Square { row, column })
 
@@ -145,11 +143,7 @@ fn possible_slots() -> List<Slot> {
 
   var slots = List<Slot>()
   for row in 0..max_size {
-    invariant is_in_numbered_order(slots) and has_all_before(slots, row, 0, 2)
-
     for column in 0..max_size {
-      invariant is_in_numbered_order(slots) and has_all_before(slots, row, column, 2)
-
       for length in 2..max_size + 1 {
         invariant is_in_numbered_order(slots) and has_all_before(slots, row, column, length)
 
