@@ -4,7 +4,7 @@
 import random
 import ./grid { Grid }
 import ./lexicon { Tag, tags_of }
-import ./samples { picture_of }
+import ./samples { grid_of, picture_of }
 import ./setter
 import ./shape { Direction }
 import ./statement { Region, Statement }
@@ -93,11 +93,7 @@ fn read_plainly(statement: Statement, rows: [Text], all: [Word]) -> Reading {
       Reading { is_true: words[0].is_a(tag), words }
     }
     :crossing(one, other) => {
-      for a in all.filter(word => word.is_a(one)) {
-        b = all.first_where(word => word.is_a(other) and word.meets(a)) else continue
-        return Reading { is_true: true, words: [a, b] }
-      }
-
+      if not crossing_pairs(all, one, other).is_empty() { return Reading { is_true: true } }
       Reading { is_true: false, words: all.filter(word => word.is_a(one) or word.is_a(other)) }
     }
     :longest_last | :longest_first => {
@@ -112,6 +108,17 @@ fn read_plainly(statement: Statement, rows: [Text], all: [Word]) -> Reading {
       Reading { is_true: words == words.sorted_by(word => word.text[..]), words }
     }
   }
+}
+
+fn crossing_pairs(all: [Word], one: Tag, other: Tag) -> List<List<Text>> {
+  var pairs = List<List<Text>>()
+  for a in all {
+    for b in all {
+      if a.is_a(one) and b.is_a(other) and a.meets(b) { pairs.push([a.text, b.text]) }
+    }
+  }
+
+  pairs
 }
 
 fn counted(count: Int, take words: List<Word>) -> Reading {
@@ -146,8 +153,14 @@ fn compare(grid: Grid) {
   for statement in statements_about(grid) {
     (finding, plain) = (statement.check(grid), read_plainly(statement, rows, words))
     expect (statement, finding.is_true) == (statement, plain.is_true)
-    expect (statement, finding.entries.map(entry => entry.word).sorted())
-      == (statement, plain.words.map(word => word.text).sorted())
+    cited = finding.entries.map(entry => entry.word)
+    if statement is :crossing(one, other) and plain.is_true {
+      // Any pair that crosses will do.
+      expect crossing_pairs(words, one, other).has(cited)
+    } else {
+      expect (statement, cited.sorted()) == (statement, plain.words.map(word => word.text).sorted())
+    }
+
     expect (statement, finding.squares.map(square => (square.row, square.column)))
       == (statement, plain.places)
   }
@@ -161,4 +174,8 @@ test "verdicts and evidence agree with a plain reading, in every pattern" {
 test "and in any crossword that could be set" (seed: u16) {
   var rng = random.new(seed)
   compare(setter.set_crossword(setter.patterns[seed % setter.patterns.size], edit rng))
+}
+
+test "and where a refreshment crosses an animal twice, with HAKE as each" {
+  compare(grid_of(["HAKE#", "A##W#", "MOTEL", "#L##I", "#DUNE"]))
 }
