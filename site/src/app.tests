@@ -38,6 +38,13 @@ test "pointing at a claim about a region shades it, and rings the words there" {
   expect tab.count(css(".region")) == 0
 }
 
+test "a claim that's pressed by key is ringed, though the pointer rests on another" {
+  tab = open_tab("/")
+  tab.hover(css(".book li:nth-child(1) button"))
+  tab.press_in(css(".book li:nth-child(2) button"), "enter")
+  expect tab.count(css("rect.ring")) == 1 and tab.count(css("circle.ring")) == 0
+}
+
 test "on a phone nothing overflows, and the card leaves the grid in view" {
   set_time_limit(120s)
   tab = open_tab("/?part=chapter-8")

@@ -125,3 +125,25 @@ test "each word is shown with its own tags, in the clues and on the card" {
   expect tab.texts(css(".clue .tag")).join(", ")
     == "animal, refreshment, musical term, person, household object, animal, household object, person"
 }
+
+test "pointing at a claim rings its evidence while a word is half typed" {
+  tab = open_tab("/")
+  tab.click("1 Across, HAZE")
+  tab.type("Letters or a word", "ha")
+  tab.hover(css(".book li:nth-child(2) button"))
+  expect tab.count(css(".ring")) == 1 and tab.count(css(".pencil")) == 0
+  tab.hover(css("h1"))
+  expect tab.count(css(".ring")) == 0 and tab.texts(css(".pencil")) == ["K"]
+}
+
+test "so does pressing one after a subject has been chosen" {
+  tab = open_tab("/")
+  tab.click("1 Across, HAZE")
+  tab.type("Letters or a word", "ha")
+  tab.type("Subject", "animals")
+  tab.click(css(".book li:nth-child(2) button"))
+  tab.hover(css("h1"))
+  expect tab.count(css(".ring")) == 1 and tab.count(css(".pencil")) == 0
+  tab.click("Letters or a word")
+  expect tab.count(css(".ring")) == 0 and tab.texts(css(".pencil")) == ["K"]
+}
