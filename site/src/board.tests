@@ -1,6 +1,6 @@
 import test_tabs { BrowserTab, css, open_tab }
 import ./contents { Part }
-import ./playing { write }
+import ./playing { Fidget, fidget, write }
 import ./wording
 
 with test_tabs
@@ -86,4 +86,26 @@ test "every claim shows its own verdict, note and rings, before and after each c
     change = puzzle.route.changes.get(turn) else break
     write(tab, "{grid.shape.name_of(change.slot)}, {grid.word_at(change.slot)}", change.word)
   }
+}
+
+type Asking = pointer | mouse | keyboard
+
+test "a claim that's asked for its evidence rings it, whatever the player did before" (
+  fidgets: [Fidget; 4],
+  asking: Asking,
+) {
+  set_time_limit(120s)
+  tab = open_tab("/")
+  tab.click("1 Across, HAZE")
+  for how in fidgets { fidget(tab, how) }
+
+  no_animal = css(".book li:nth-child(2) button")
+  match asking {
+    :pointer => tab.hover(no_animal)
+    :mouse => tab.click(no_animal)
+    :keyboard => tab.press_in(no_animal, "enter")
+  }
+
+  ewe = List.filled_by(3, row => Square { row, column: 3 })
+  expect ringed(tab) == [ewe] and tab.count(css(".pencil")) == 0
 }

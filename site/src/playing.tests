@@ -19,3 +19,26 @@ pub fn win_first_chapter(tab: BrowserTab) {
   write(tab, "1 Down, HOW", "dew")
   write(tab, "1 Across, DAZE", "feta")
 }
+
+// What a player may do while the card for the first chapter's HAZE is open, short of choosing a word.
+pub type Fidget =
+  | type_letters
+  | choose_subject
+  | arrow_down
+  | point_at_word
+  | point_at_claim
+  | click_claim
+  | point_away
+
+// The claim that it touches is the first.
+pub fn fidget(tab: BrowserTab, how: Fidget) {
+  match how {
+    :type_letters => tab.type("Letters or a word", "ha")
+    :choose_subject => tab.type("Subject", "animals")
+    :arrow_down => tab.press_in("Letters or a word", "down")
+    :point_at_word => tab.hover(css(".offer", showing: "HARE"))
+    :point_at_claim => tab.hover(css(".book li:nth-child(1) button"))
+    :click_claim => tab.click(css(".book li:nth-child(1) button"))
+    :point_away => tab.hover(css("h1"))
+  }
+}
