@@ -9,8 +9,9 @@ pub view BookPage(
   heading: Str,
   chapter: Chapter,
   grid: Grid,
-  edit pinned: Int?,
+  pinned: Int?,
   edit hovered: Int?,
+  on.press: Int,
 ) {
   <section id="book" class="book" aria-label="The book">
     <p class="running-head small-caps">"A True History of the Crossword"</p>
@@ -25,8 +26,8 @@ pub view BookPage(
           <PrintedClaim
             statement={statement}
             grid={grid}
-            is_pinned={@pinned == i}
-            on.press={@pinned = if @pinned == i { none } else { some(i) }}
+            is_pinned={pinned == i}
+            on.press={on.press(i)}
           />
         </li>
       }

@@ -58,6 +58,18 @@ pub view Desk(
     @hinted_at = trail.changes
   }
 
+  // The grid has room for one claim's rings or one pencilled word. It shows what the player turned
+  // to last, wherever the pointer was left.
+  fn pin(at: Int) {
+    @pinned = if @pinned == at { none } else { some(at) }
+    (@hovered, @pencilled) = (none, none)
+  }
+
+  fn pencil(offer: Offer?) {
+    @pencilled = offer
+    if offer is not none { @hovered = none }
+  }
+
   fn select(slot: Slot) {
     if @selected != slot { @pencilled = none }
     @selected = slot
@@ -83,15 +95,16 @@ pub view Desk(
       heading={heading}
       chapter={chapter}
       grid={@grid}
-      pinned={edit @pinned}
+      pinned={@pinned}
       hovered={edit @hovered}
+      on.press={pin(value)}
     />
     <Cutting
       grid={@grid}
       original={trail.start()}
       evidence={@evidence}
       selected={@selected}
-      pencilled={@pencilled}
+      pencilled={if @hovered is none { @pencilled } else { none }}
       on.select={select(value)}
     />
     <div class="side">
@@ -101,7 +114,7 @@ pub view Desk(
           key={slot}
           grid={@grid}
           slot={slot}
-          on.pencil={@pencilled = value}
+          on.pencil={pencil(value)}
           on.write={write(value)}
           on.close={put_card_away()}
         />

@@ -16,7 +16,8 @@ pub view WordCard(grid: Grid, slot: Slot, on.pencil: Offer?, on.write: Entry, on
 
   var pointed: Offer? = none
 
-  // The list's first word is always active, but that doesn't count until the keys have been used.
+  // The list's first word is always active, but that doesn't count until the keys have been used,
+  // or while the focus is outside the field.
   var is_browsing = false
 
   live search = Search { letters: @letters, tag: @tag }
@@ -43,9 +44,10 @@ pub view WordCard(grid: Grid, slot: Slot, on.pencil: Offer?, on.write: Entry, on
 
   fn search_again() {
     (@objection, @pointed) = (none, none)
-    @is_browsing = not @letters.is_blank()
     @list.start_over()
   }
+
+  fn turn_to_field() { (@pointed, @is_browsing) = (none, not @letters.is_blank()) }
 
   fn press_key(key: KeyEvent) {
     if key.key is not "ArrowDown" | "ArrowUp" | "Enter" { return }
@@ -78,9 +80,12 @@ pub view WordCard(grid: Grid, slot: Slot, on.pencil: Offer?, on.write: Entry, on
         autocomplete="off"
         spellcheck="false"
         value={edit @letters}
-        on.input={search_again()}
+        on.input={
+          search_again()
+          turn_to_field()
+        }
         on.keydown={press_key(event)}
-        on.focus={@is_browsing = not @letters.is_blank()}
+        on.focus={turn_to_field()}
         on.blur={@is_browsing = false}
       />
       <select aria-label="Subject" value={edit @tag} on.change={search_again()}>
