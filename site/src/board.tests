@@ -1,6 +1,7 @@
+import random
 import test_tabs { BrowserTab, css, open_tab }
 import ./contents { Part }
-import ./playing { Fidget, fidget, write }
+import ./playing { fidget, write }
 import ./wording
 
 with test_tabs
@@ -90,22 +91,26 @@ test "every claim shows its own verdict, note and rings, before and after each c
 
 type Asking = pointer | mouse | keyboard
 
-test "a claim that's asked for its evidence rings it, whatever the player did before" (
-  fidgets: [Fidget; 4],
-  asking: Asking,
-) {
+test "a claim that's asked for its evidence rings it, whatever the player did before" {
   set_time_limit(120s)
+  asking = each(Asking.pointer, Asking.mouse, Asking.keyboard)
+  var rng = random.new(Int(asking))
   tab = open_tab("/")
   tab.click("1 Across, HAZE")
-  for how in fidgets { fidget(tab, how) }
-
   no_animal = css(".book li:nth-child(2) button")
-  match asking {
-    :pointer => tab.hover(no_animal)
-    :mouse => tab.click(no_animal)
-    :keyboard => tab.press_in(no_animal, "enter")
-  }
-
   ewe = List.filled_by(3, row => Square { row, column: 3 })
-  expect ringed(tab) == [ewe] and tab.count(css(".pencil")) == 0
+  for _ in 0..20 {
+    done = fidget(tab, edit rng)
+    match asking {
+      :pointer => tab.hover(no_animal)
+      :mouse => tab.click(no_animal)
+      :keyboard => tab.press_in(no_animal, "enter")
+    }
+
+    expect (done, ringed(tab), tab.count(css(".pencil"))) == (done, [ewe], 0)
+
+    // This lets it go again, so that the next press pins it.
+    if asking != :pointer { tab.press_in(no_animal, "enter") }
+    tab.hover(css("h1"))
+  }
 }

@@ -1,4 +1,5 @@
 // Steps and questions that several files' page tests share.
+import random { Rng }
 import test_tabs { BrowserTab, css }
 
 // The letters that are drawn, row by row.
@@ -30,15 +31,20 @@ pub type Fidget =
   | click_claim
   | point_away
 
-// The claim that it touches is the first.
-pub fn fidget(tab: BrowserTab, how: Fidget) {
-  match how {
-    :type_letters => tab.type("Letters or a word", "ha")
-    :choose_subject => tab.type("Subject", "animals")
-    :arrow_down => tab.press_in("Letters or a word", "down")
-    :point_at_word => tab.hover(css(".offer", showing: "HARE"))
-    :point_at_claim => tab.hover(css(".book li:nth-child(1) button"))
-    :click_claim => tab.click(css(".book li:nth-child(1) button"))
-    :point_away => tab.hover(css("h1"))
+// Does three of those things at random, and returns them. It touches no claim but the first.
+pub fn fidget(tab: BrowserTab, edit rng: Rng) -> List<Fidget> {
+  done = rng.sample(Fidget.all, 3)
+  for how in done {
+    match how {
+      :type_letters => tab.type("Letters or a word", "ha")
+      :choose_subject => tab.type("Subject", "animals")
+      :arrow_down => tab.press_in("Letters or a word", "down")
+      :point_at_word => tab.hover(css(".offer", showing: "HARE"))
+      :point_at_claim => tab.hover(css(".book li:nth-child(1) button"))
+      :click_claim => tab.click(css(".book li:nth-child(1) button"))
+      :point_away => tab.hover(css("h1"))
+    }
   }
+
+  done
 }
