@@ -147,3 +147,13 @@ test "so does pressing one after a subject has been chosen" {
   tab.click("Letters or a word")
   expect tab.count(css(".ring")) == 0 and tab.texts(css(".pencil")) == ["K"]
 }
+
+test "Enter writes the word that the pointer has pencilled in, and not the first in the list" {
+  tab = open_tab("/")
+  tab.click("1 Across, HAZE")
+  tab.type("Letters or a word", "ha")
+  tab.hover(css(".offer", showing: "HARE"))
+  expect tab.texts(css(".pencil")) == ["R"]
+  tab.press("enter")
+  expect letters(tab) == "HAREOWBLUESIODOLT"
+}
