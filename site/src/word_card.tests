@@ -1,5 +1,6 @@
-import test_tabs { css, open_tab, role }
-import ./playing { letters, verdicts, write }
+import random
+import test_tabs { BrowserTab, css, open_tab, role }
+import ./playing { fidget, letters, verdicts, write }
 
 with test_tabs
 
@@ -156,4 +157,38 @@ test "Enter writes the word that the pointer has pencilled in, and not the first
   expect tab.texts(css(".pencil")) == ["R"]
   tab.press("enter")
   expect letters(tab) == "HAREOWBLUESIODOLT"
+}
+
+// The word at 1 Across as it looks, with any pencilled letters over the printed ones.
+fn top_word(tab: BrowserTab) -> Text {
+  List
+    .filled_by(4, column => {
+      pencil = css(".pencilling [transform=\"translate({column * 60} 0)\"] .pencil")
+      tab.texts(pencil).first() else letters(tab)[column..=column]
+    })
+    .join("")
+}
+
+test "Enter writes the word that's shown in the grid or none, whatever the player did before" {
+  set_time_limit(120s)
+  var rng = random.new(1), written = Set<Text>()
+  tab = open_tab("/")
+  for _ in 0..30 {
+    tab.click("1 Across, HAZE")
+    done = fidget(tab, edit rng)
+    tab.focus("Letters or a word")
+    shown = top_word(tab)
+    tab.press("enter")
+    if letters(tab) == untouched {
+      tab.press("escape")
+    } else {
+      expect (done, letters(tab)[..4]) == (done, shown)
+      written.add(shown)
+      tab.press("ctrl+z")
+    }
+
+    tab.hover(css("h1"))
+  }
+
+  expect written.size > 1
 }
