@@ -51,13 +51,15 @@ pub view WordCard(grid: Grid, slot: Slot, on.pencil: Offer?, on.write: Entry, on
 
   fn press_key(key: KeyEvent) {
     if key.key is not "ArrowDown" | "ArrowUp" | "Enter" { return }
-    @pointed = none
-    if not @is_browsing {
-      @is_browsing = key.key != "Enter"
-      return key.prevent_default()
+    key.prevent_default()
+    if key.key == "Enter" {
+      if @is_browsing { try_word(@considered?.change.word else @search.word()) }
+      return
     }
 
-    if not @list.press(key) and key.key == "Enter" { try_word(@search.word()) }
+    @pointed = none
+    if @is_browsing { _ = @list.press(key) }
+    @is_browsing = true
   }
 
   <section class="index-card" aria-label="Replacements">

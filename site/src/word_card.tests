@@ -169,7 +169,7 @@ fn top_word(tab: BrowserTab) -> Text {
     .join("")
 }
 
-test "Enter writes the word that's shown in the grid or none, whatever the player did before" {
+test "Enter writes the word that's shown or none, whatever the player did before" {
   set_time_limit(120s)
   var rng = random.new(1), written = Set<Text>()
   tab = open_tab("/")
@@ -177,7 +177,10 @@ test "Enter writes the word that's shown in the grid or none, whatever the playe
     tab.click("1 Across, HAZE")
     done = fidget(tab, edit rng)
     tab.focus("Letters or a word")
-    shown = top_word(tab)
+
+    // While a claim's rings have the grid, the word is only highlighted on the card.
+    highlighted = tab.texts(css(`.browsing [aria-selected="true"] b`)).join("")
+    shown = if tab.count(css(".ring")) > 0 { highlighted } else { top_word(tab) }
     tab.press("enter")
     if letters(tab) == untouched {
       tab.press("escape")
