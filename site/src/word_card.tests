@@ -195,3 +195,12 @@ test "Enter writes the word that's shown or none, whatever the player did before
 
   expect written.size > 1
 }
+
+test "a refusal goes when the crossing that caused it is undone" {
+  tab = open_tab("/")
+  write(tab, "2 Down, EWE", "eye")
+  write(tab, "1 Across, HAZE", "halo")
+  expect tab.texts(role(:alert)) == ["HALO would make 2 Down read OYE."]
+  tab.press_in("Ask for a hint", "ctrl+z")
+  expect tab.texts(css(".tally")) == ["1 word fits."] and tab.count(role(:alert)) == 0
+}
