@@ -204,3 +204,24 @@ test "a refusal goes when the crossing that caused it is undone" {
   tab.press_in("Ask for a hint", "ctrl+z")
   expect tab.texts(css(".tally")) == ["1 word fits."] and tab.count(role(:alert)) == 0
 }
+
+// Tries a word at 1 Across, where it's refused, and leaves the pointer on it.
+fn be_refused(tab: BrowserTab, word: Str) {
+  write(tab, "1 Across, HAZE", word)
+  tab.hover(css(".offer"))
+}
+
+fn card_and_pencil(tab: BrowserTab) -> List<Text> {
+  tab.texts(css(".index-card, .pencil")) + ["{tab.count(css(".spoiled"))} spoiled"]
+}
+
+test "a card that was open while the grid changed reads the same as one opened afterward" {
+  set_time_limit(120s)
+  word = each("hazy", "damp", "zero")
+  (clue, crossing) = each(("2 Down, EWE", "eye"), ("3 Across, BLUES", "wheel"))
+  (early, late) = (open_tab("/"), open_tab("/"))
+  be_refused(early, word)
+  write(late, clue, crossing)
+  be_refused(late, word)
+  expect card_and_pencil(early) == card_and_pencil(late)
+}
