@@ -12,9 +12,10 @@ import ./wording
 pub view WordCard(grid: Grid, slot: Slot, on.pencil: Offer?, on.write: Entry, on.close) {
   var letters = ""
   var tag: Tag? = none
-  var objection: Text? = none
 
-  var pointed: Offer? = none
+  // These are only words, since the grid can change while the card is open.
+  var tried: Text? = none
+  var pointed: Text? = none
 
   // The list's first word is always active, but that doesn't count until the keys have been used,
   // or while the focus is outside the field.
@@ -24,7 +25,17 @@ pub view WordCard(grid: Grid, slot: Slot, on.pencil: Offer?, on.write: Entry, on
   live offers = offers_for(grid, slot, @search)
   live list = combobox.choices(@offers, mode: :always_open, on.pick: try_word(value.change.word))
   live active = if @is_browsing and @list.active is some(at) { @offers.get(at) } else { none }
-  live considered = if @pointed is none { @active } else { @pointed }
+  live considered = if @pointed is none {
+    @active
+  } else {
+    @offers.first_where(offer => @pointed == offer.change.word)
+  }
+
+  live objection = if @tried is some(word) {
+    objection_to(grid, Entry { slot, word })
+  } else {
+    none
+  }
 
   task show_pencilled {
     restart on @considered
@@ -34,16 +45,11 @@ pub view WordCard(grid: Grid, slot: Slot, on.pencil: Offer?, on.write: Entry, on
 
   fn try_word(word: Str) {
     change = Entry { slot, word }
-    _ = grid.with_entry(change) catch refusal {
-      @objection = wording.objection(refusal, change, grid.shape)
-      return
-    }
-
-    on.write(change)
+    if objection_to(grid, change) is none { on.write(change) } else { @tried = word }
   }
 
   fn search_again() {
-    (@objection, @pointed) = (none, none)
+    (@tried, @pointed) = (none, none)
     @list.start_over()
   }
 
@@ -100,7 +106,7 @@ pub view WordCard(grid: Grid, slot: Slot, on.pencil: Offer?, on.write: Entry, on
     <div class="offers" class.browsing={@is_browsing} on.pointerleave={@pointed = none}>
       <combobox.Listbox list={@list} popup_label="Words">
         view row(offer) {
-          <OfferRow offer={offer} on.pointermove={@pointed = offer}/>
+          <OfferRow offer={offer} on.pointermove={@pointed = offer.change.word}/>
         }
         view heading(offer, at) {
           if not offer.fits() and (at == 0 or @offers.get(at - 1)?.fits() == true) {
@@ -110,6 +116,14 @@ pub view WordCard(grid: Grid, slot: Slot, on.pencil: Offer?, on.write: Entry, on
       </combobox.Listbox>
     </div>
   </section>
+}
+
+fn objection_to(grid: Grid, change: Entry) -> Text? {
+  _ = grid.with_entry(change) catch refusal {
+    return wording.objection(refusal, change, grid.shape)
+  }
+
+  none
 }
 
 fn tally(offers: [Offer], search: Search) -> Text {
