@@ -1,6 +1,6 @@
 import test_tabs { css, open_tab }
 import ./contents { Part }
-import ./playing { letters, verdicts, write }
+import ./playing { letters, verdicts, win_first_chapter, write }
 
 with test_tabs
 
@@ -95,4 +95,14 @@ test "every chapter can be won through the page, and its clues always match its 
 test "pressing and typing at random breaks nothing" {
   set_time_limit(120s)
   open_tab(each("/", "/?part=appendix-5")).run_random_steps(120)
+}
+
+test "holding Ctrl+Z takes back one change, and not the whole game" {
+  tab = open_tab("/")
+  win_first_chapter(tab)
+  tab.click("Publish")
+  tab.key_down("ctrl")
+  tab.key_down("z")
+  for _ in 0..5 { tab.key_repeat("z") }
+  expect tab.texts(css(".ledger h2")) == ["2 changes"]
 }
