@@ -1,6 +1,7 @@
 import test_tabs { css, open_tab }
 import ./contents { Part }
 import ./playing { letters, verdicts, win_first_chapter, write }
+import ./preface { commands }
 
 with test_tabs
 
@@ -105,4 +106,23 @@ test "holding Ctrl+Z takes back one change, and not the whole game" {
   tab.key_down("z")
   for _ in 0..5 { tab.key_repeat("z") }
   expect tab.texts(css(".ledger h2")) == ["2 changes"]
+}
+
+// What's shown after a game is won, and then these keys are held down on a control.
+fn after_holding(control: Str, keys: Str, repeats: Int) -> Text {
+  tab = open_tab("/", browser: "{repeats} repeats")
+  win_first_chapter(tab)
+  tab.focus(control)
+  held = keys.replace("mod", "ctrl").split('+').list()
+  for key in held { tab.key_down(key) }
+  for _ in 0..repeats { tab.key_repeat(held[held.size - 1]) }
+  tab.screen()
+}
+
+test "a shortcut or a button that's held down does no more than one that's pressed" {
+  set_time_limit(120s)
+  presses = commands.map(command => ("Undo", Text(command.keys)))
+    + [("Undo", "enter"), ("Undo", "space"), ("Start again", "enter")]
+  (control, keys) = presses[each(0..presses.size)]
+  expect after_holding(control, keys, 5) == after_holding(control, keys, 0)
 }
