@@ -12,7 +12,7 @@ import ./study { Study }
 // No handler saves anything but a step of play, so they all keep to the rules in attempts.stet.
 claim never uses Storage.set except [progress.save]
 
-// Nobody's changes are all peeled off unless they've said yes to that.
+// No handler asks to start again unless the player has said yes. This doesn't limit undoing.
 claim before progress.save(_, step) { step is not :start_again or dialog.confirm returned true }
 
 type Leaf = contents | preface
@@ -33,10 +33,12 @@ view Page() {
     }
   }
 
-  <div
-    class="page light"
-    on.keydown={if @listener.press(event, commands) is some(command) { run(command) }}
-  >
+  // There's no redo, so a key that's held down mustn't run through the whole game.
+  fn press_key(key: KeyEvent) {
+    if @listener.press(key, commands) is some(command) and not key.repeat { run(command) }
+  }
+
+  <div class="page light" on.keydown={press_key(event)}>
     <header id="masthead">
       <hgroup>
         <h1>"The Book Is Never Wrong"</h1>
