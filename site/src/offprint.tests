@@ -90,3 +90,12 @@ test "a player who moves on before the press has run isn't scrolled away from th
 test "beating par is remarked on" {
   expect review(2, 4) == "Two footnotes, where four were expected. The publishers are astonished."
 }
+
+test "a player who publishes at once isn't pulled back to the top when the press would have run" {
+  tab = open_tab("/")
+  win_first_chapter(tab)
+  tab.click("Publish")
+  tab.focus("On to Chapter II")
+  wait(3s)
+  expect tab.is_focused("On to Chapter II")
+}
