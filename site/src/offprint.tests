@@ -99,3 +99,23 @@ test "a player who publishes at once isn't pulled back to the top when the press
   wait(3s)
   expect tab.is_focused("On to Chapter II")
 }
+
+test "however the wait before publishing is cut short, nothing moves afterward" {
+  set_time_limit(120s)
+  (first, second) = each(
+    ("Publish", "Print"),
+    ("Publish", "Back to the desk"),
+    ("Publish", "On to Chapter II"),
+    ("Undo", "Ask for a hint"),
+    ("Start again", "Peel them off"),
+  )
+
+  tab = open_tab("/")
+  win_first_chapter(tab)
+  tab.click(first)
+  tab.press_in(second, "enter")
+  tab.focus("Contents")
+  shown = tab.screen()
+  wait(3s)
+  expect tab.is_focused("Contents") and tab.screen() == shown
+}
