@@ -8,10 +8,12 @@ import ./progress
 import ./puzzle { Win }
 import ./trail { Trail }
 
+// What's shown while the puzzle stands won: its page, the desk for a moment, or the desk until the
+// player asks for the page.
+type Stage = published | pausing | at_desk
+
 pub view Study(part: Part) {
-  // Whether the desk is still showing, though the puzzle may have been won.
-  var is_lingering = false
-  var is_press_starting = false
+  var stage = Stage.published
 
   live chapter = part.open()
   live trail = Trail.replay(@chapter.puzzle.start(), progress.changes_in(part))
@@ -20,28 +22,27 @@ pub view Study(part: Part) {
 
   fn write(change: Entry) {
     progress.write(part, change)
-    if @is_won { (@is_lingering, @is_press_starting) = (true, true) }
+    if @is_won { @stage = :pausing }
   }
 
   // The player gets a moment to see the last claim turn true. This is a task so that it stops if
   // they turn to another part meanwhile.
   task publish_shortly {
-    run while @is_press_starting
+    run while @stage == :pausing
     restart on @trail.changes
 
     await sleep(2s)
-    @is_press_starting = false
-    if @is_won { publish() }
+    if @is_won { publish() } else { @stage = :at_desk }
   }
 
   fn publish() {
-    @is_lingering = false
+    @stage = :published
     Window.focus("offprint")
     Window.scroll_to("masthead")
   }
 
   fn return_to_desk() {
-    (@is_lingering, @is_press_starting) = (true, false)
+    @stage = :at_desk
     Window.focus("ledger")
   }
 
@@ -54,7 +55,7 @@ pub view Study(part: Part) {
   }
 
   <div class="study">
-    if not @is_lingering and @win is some(win) {
+    if @stage == :published and @win is some(win) {
       <Offprint
         heading={part.heading()}
         title={@chapter.title}
