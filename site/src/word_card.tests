@@ -65,6 +65,7 @@ test "so is anything that isn't another listed word of the right length" {
     ("hzze", "HZZE isn’t in the word list."),
     ("haze", "HAZE is there already."),
     ("hazes", "1 Across needs four letters."),
+    ("café", "Only the letters A to Z can go in a square."),
   )
 
   tab = open_tab("/")
