@@ -38,6 +38,9 @@ fn spell(letters: Letters, slot: Slot) -> Text {
   word
 }
 
+// Whether a square could hold each of its characters.
+fn is_plain(word: Str) -> Bool { word.bytes.all(byte => byte < 128) }
+
 // It's none if the word has a character that no square could hold.
 fn written(before: Letters, entry: Entry) -> Letters? {
   require entry.word.size == entry.slot.length
@@ -75,8 +78,17 @@ fn is_sound(entries: [Entry]) -> Bool {
   }
 }
 
+spec fn are_unlisted(entries: [Entry]) -> Bool {
+  entries.size > 0 and every entry in entries { not lexicon.is_listed(entry.word) }
+}
+
 fn fault_in(entries: [Entry]) -> Refusal? {
   claim (result is none) == is_sound(entries)
+  claim match result {
+    none | some(:repeated(_)) => true
+    some(:unlisted(found)) => are_unlisted(found)
+    else => false
+  }
 
   unlisted = entries.filter(entry => not lexicon.is_listed(entry.word))
   if not unlisted.is_empty() { return :unlisted(unlisted) }
@@ -141,6 +153,16 @@ pub fn Grid.with_entry(self, entry: Entry) -> Grid fails Refusal {
   claim every after: Grid {
     if is_change(self, entry, after) { succeeds }
   }
+
+  // These reasons are only given when they're true. A size is in bytes, so it counts the letters
+  // only of a word that has no accent.
+  claim if fails :no_such_slot { not @shape.slots.has(entry.slot) }
+  claim if fails :wrong_length {
+    is_plain(entry.word) and entry.word.size != entry.slot.length
+  }
+
+  claim if fails :unchanged { entry.word == @word_at(entry.slot) }
+  claim if fails :unlisted(spoiled) { are_unlisted(spoiled) }
 
   slot = entry.slot
   if not @shape.slots.has(slot) { fail Refusal.no_such_slot }

@@ -21,7 +21,8 @@ pub fn win_first_chapter(tab: BrowserTab) {
   write(tab, "1 Across, DAZE", "feta")
 }
 
-// What a player may do while the card for the first chapter's HAZE is open, short of choosing a word.
+// What a player may do while the card for the first chapter's HAZE is open, short of choosing a
+// word.
 pub type Fidget =
   | type_letters
   | choose_subject
