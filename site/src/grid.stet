@@ -21,6 +21,7 @@ pub type Grid {
 
 pub type Refusal =
   | no_such_slot
+  | not_plain
   | wrong_length
   | unchanged
   // These entries would not be listed words.
@@ -41,13 +42,9 @@ fn spell(letters: Letters, slot: Slot) -> Text {
 // Whether a square could hold each of its characters.
 fn is_plain(word: Str) -> Bool { word.bytes.all(byte => byte < 128) }
 
-// It's none if the word has a character that no square could hold.
-fn written(before: Letters, entry: Entry) -> Letters? {
-  require entry.word.size == entry.slot.length
-  claim (result is not none) == every byte in entry.word.bytes { byte < 128 }
-  claim if result is some(after) {
-    spell(after, entry.slot) == entry.word and agree_outside(entry.slot, before, after)
-  }
+fn written(before: Letters, entry: Entry) -> Letters {
+  require is_plain(entry.word) and entry.word.size == entry.slot.length
+  claim spell(result, entry.slot) == entry.word and agree_outside(entry.slot, before, result)
 
   var letters = copy before
   for steps, byte in entry.word.bytes {
@@ -55,7 +52,7 @@ fn written(before: Letters, entry: Entry) -> Letters? {
       letter_in(letters, entry.slot.square(done)) == entry.word[done]
     }
 
-    letters[entry.slot.square(steps)] = try Ascii.of(byte)
+    letters[entry.slot.square(steps)] = Ascii(byte)
   }
 
   letters
@@ -157,6 +154,7 @@ pub fn Grid.with_entry(self, entry: Entry) -> Grid fails Refusal {
   // These reasons are only given when they're true. A size is in bytes, so it counts the letters
   // only of a word that has no accent.
   claim if fails :no_such_slot { not @shape.slots.has(entry.slot) }
+  claim if fails :not_plain { not is_plain(entry.word) }
   claim if fails :wrong_length {
     is_plain(entry.word) and entry.word.size != entry.slot.length
   }
@@ -166,11 +164,12 @@ pub fn Grid.with_entry(self, entry: Entry) -> Grid fails Refusal {
 
   slot = entry.slot
   if not @shape.slots.has(slot) { fail Refusal.no_such_slot }
+  if not is_plain(entry.word) { fail Refusal.not_plain }
   if entry.word.size != slot.length { fail Refusal.wrong_length }
   if entry.word == @word_at(slot) { fail Refusal.unchanged }
   if not lexicon.is_listed(entry.word) { fail Refusal.unlisted([entry]) }
 
-  letters = written(@letters, entry) else fail Refusal.unlisted([entry])
+  letters = written(@letters, entry)
   entries = read_entries(@shape, letters)
   prove every after: Grid {
     if is_change(self, entry, after) { after.entries == entries }

@@ -23,7 +23,7 @@ test "a refusal names each crossing that would be spoiled" {
 test "a word that's unlisted, the wrong length or already there is refused" {
   grid = grid_of(sample_rows)
   expect words_after("1 Across", "CXT") fails Refusal.unlisted([entry_in(grid, "1 Across", "CXT")])
-  expect words_after("1 Across", "CÉ") fails Refusal.unlisted([entry_in(grid, "1 Across", "CÉ")])
+  expect words_after("1 Across", "CÉ") fails Refusal.not_plain
   expect words_after("1 Across", "COAT") fails Refusal.wrong_length
   expect words_after("1 Across", "CAT") fails Refusal.unchanged
 }

@@ -98,6 +98,7 @@ fn longest_remark(words: [Text], side: Str) -> Text {
 pub fn objection(refusal: Refusal, change: Entry, shape: Shape) -> Text {
   match refusal {
     :no_such_slot => "This crossword has no such place for a word."
+    :not_plain => "Only the letters A to Z can go in a square."
     :wrong_length => "{shape.name_of(change.slot)} needs {spelled(change.slot.length)} letters."
     :unchanged => "{change.word} is there already."
     :repeated(word) => "{word} would be in the grid twice."
