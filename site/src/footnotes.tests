@@ -73,3 +73,8 @@ test "a reader can get from the old words to the new by the printed footnotes al
     expect words == trail.grids[at + 1].entries.map(entry => entry.word)
   }
 }
+
+test "only one of the three animals that leave the last chapter has wandered off" {
+  notes = texts(Part.chapter(8).open().puzzle.route)
+  expect notes.count(text => text.contains("wandered off")) == 1
+}
