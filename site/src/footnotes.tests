@@ -56,7 +56,7 @@ fn readings_in(text: Str) -> List<Text> {
     .map(word => Text(word))
 }
 
-test "a reader can get from the old words to the new by the printed footnotes alone" (seed: u16) {
+fn random_game(seed: u16) -> Trail {
   var rng = random.new(seed)
   var trail = Trail(Part.chapter(1 + seed % 8).open().puzzle.start())
   for _ in 0..20 {
@@ -64,6 +64,11 @@ test "a reader can get from the old words to the new by the printed footnotes al
     if rng.choice(moves_in(trail.latest(), slot)) is some(move) { trail.add(move.change) }
   }
 
+  trail
+}
+
+test "a reader can get from the old words to the new by the printed footnotes alone" (seed: u16) {
+  trail = random_game(seed)
   var words = trail.start().entries.map(entry => entry.word)
   expect texts(trail).size == trail.changes.size
   for at, text in texts(trail) {
@@ -77,4 +82,17 @@ test "a reader can get from the old words to the new by the printed footnotes al
 test "only one of the three animals that leave the last chapter has wandered off" {
   notes = texts(Part.chapter(8).open().puzzle.route)
   expect notes.count(text => text.contains("wandered off")) == 1
+}
+
+// A note's second sentence, with a blank for either word that the note is about.
+fn excuse_in(note: Footnote, shape: Shape) -> Text {
+  subjects = [note.was.lower_ascii(), note.change.word.lower_ascii()]
+  sentence = Text(note.text(shape).split('.').list()[1])
+  sentence.words().list().map(word => if subjects.has(word) { "_" } else { word }).join(" ")
+}
+
+test "no two printed excuses are the same but for the word that they're about" (seed: u16) {
+  trail = random_game(seed)
+  printed = footnotes(trail).map(note => excuse_in(note, trail.start().shape))
+  expect printed.filter(excuse => printed.count(other => other == excuse) > 1).is_empty()
 }
