@@ -1,12 +1,12 @@
 // The published page: the book's claims run together as prose, with a footnote for every change.
-import ./excuses
+import ./excuses { Excuse }
 import ./grid { Entry }
 import ./shape { Shape, Slot }
 import ./statement { Statement }
 import ./trail { Revision, Trail, are_knock_ons, knock_ons }
 import ./wording
 
-pub data Footnote { was: Text, change: Entry, knock_ons: List<Revision>, excuse: Text }
+pub data Footnote { was: Text, change: Entry, knock_ons: List<Revision>, excuse: Excuse }
 
 // A sentence, and the numbers of the footnotes that follow it.
 pub data Passage { text: Text, marks: List<Int> = [] }
@@ -51,14 +51,14 @@ pub proof fn nothing_is_hidden(trail: Trail, at: Int, slot: Slot) {
 }
 
 // No excuse is used twice while there's a fresh one.
-fn excuse_after(earlier: [Footnote], was: Str, change: Entry) -> Text {
+fn excuse_after(earlier: [Footnote], was: Str, change: Entry) -> Excuse {
   if earlier.find_last_where(note => note.change.slot == change.slot) is some(at) {
-    return "See note {at + 1}, which we regret."
+    return Excuse { form: "See note {at + 1}, which we regret." }
   }
 
   excuses.for_change(was, change.word)
-      .first_where(text => not earlier.any(note => note.excuse == text))
-    else "We have run out of explanations."
+      .first_where(excuse => not earlier.any(note => note.excuse.form == excuse.form))
+    else Excuse { form: "We have run out of explanations." }
 }
 
 pub fn Footnote.correction(self, shape: Shape) -> Text {
@@ -66,7 +66,7 @@ pub fn Footnote.correction(self, shape: Shape) -> Text {
 }
 
 pub fn Footnote.text(self, shape: Shape) -> Text {
-  apology = "{@correction(shape)} {@excuse}"
+  apology = "{@correction(shape)} {@excuse.text()}"
   if @knock_ons.is_empty() { return apology }
   others = @knock_ons.map(other => "{other.was} has always been {other.now.word}")
   "{apology} It follows that {wording.series(others)}."

@@ -45,7 +45,7 @@ test "a finished page has each claim and each mark once, and no excuse twice" {
   expect page[1..].map(passage => passage.text).sorted()
     == book.map(statement => wording.sentence(statement, route.start().shape)).sorted()
   expect page.flat_map(passage => passage.marks) == List.filled_by(route.changes.size, at => at + 1)
-  expect Set.of(footnotes(route).map(note => note.excuse)).size == route.changes.size
+  expect Set.of(footnotes(route).map(note => note.excuse.form)).size == route.changes.size
 }
 
 // The words in capitals, which the English around them never uses.
