@@ -49,6 +49,12 @@ test "claims about the alphabet" {
     == "The Down words ran in alphabetical order. They run CREEP, TOE, PALE."
 }
 
+test "where two words tie for longest, the note says so" {
+  grid = grid_of(["CAT", "##A", "##P"])
+  expect remark(:longest_last, Statement.longest_last.check(grid), grid)
+    == "CAT and TAP tie for longest."
+}
+
 fn objection_to(word: Str) -> Text {
   grid = grid_of(sample_rows)
   change = entry_in(grid, "1 Across", word)
