@@ -1,4 +1,6 @@
+import random
 import ./samples { entry_in, grid_of, sample_rows, slot_named }
+import ./setter
 
 // A claim about the sample crossword, and then the note under it.
 fn printed(statement: Statement) -> Text {
@@ -53,6 +55,24 @@ test "where two words tie for longest, the note says so" {
   grid = grid_of(["CAT", "##A", "##P"])
   expect remark(:longest_last, Statement.longest_last.check(grid), grid)
     == "CAT and TAP tie for longest."
+}
+
+test "a note about the longest word names all that are longest, and no word twice" (seed: u16) {
+  // These have one longest slot, two and four.
+  pattern = each(
+    setter.patterns[0],
+    [".....", ".###.", ".###.", "#####", "....."],
+    ["....", ".##.", ".##.", "...."],
+  )
+
+  var rng = random.new(seed)
+  grid = setter.set_crossword(pattern, edit rng)
+  statement = each(Statement.longest_first, Statement.longest_last)
+  note = remark(statement, statement.check(grid), grid).replace(",", "").replace(".", "")
+  for entry in grid.entries {
+    mentions = note.words().list().count(word => word == entry.word)
+    expect if entry.word.size == pattern.size { mentions == 1 } else { mentions <= 1 }
+  }
 }
 
 fn objection_to(word: Str) -> Text {
