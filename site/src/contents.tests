@@ -38,7 +38,7 @@ test "a key that names no part is refused" {
   expect Part.from_key(key) is none
 }
 
-// The note under such a claim would misname the evidence if two words tied.
+// Such a claim could never come true if two words tied.
 test "a chapter speaks of the longest word only if it has just one" {
   for chapter in chapters {
     if chapter.puzzle.book.any(statement => statement is :longest_last | :longest_first) {

@@ -255,7 +255,7 @@ fn touches(grid: Grid, slot: Slot, region: Region) -> Bool {
   region.contains(grid, slot.square(0)) or region.contains(grid, slot.square(slot.length - 1))
 }
 
-fn is_longest(grid: Grid, entry: Entry) -> Bool {
+pub fn is_longest(grid: Grid, entry: Entry) -> Bool {
   grid.entries.all(other => other.word.size <= entry.word.size)
 }
 

@@ -2,7 +2,7 @@
 import ./grid { Entry, Grid, Refusal }
 import ./lexicon { Tag }
 import ./shape { Shape }
-import ./statement { Finding, Statement }
+import ./statement { Finding, Statement, is_longest }
 
 // A claim, as the historian printed it.
 pub fn sentence(statement: Statement, shape: Shape) -> Text {
@@ -69,8 +69,8 @@ pub fn remark(statement: Statement, finding: Finding, grid: Grid) -> Text {
     }
     :tag_at(_, _) => "It is {series(words)}."
     :crossing(_, _) => crossing_remark(finding.is_true, words)
-    :longest_last => longest_remark(words, "after")
-    :longest_first => longest_remark(words, "before")
+    :longest_last => tie_remark(grid) else longest_remark(words, "after")
+    :longest_first => tie_remark(grid) else longest_remark(words, "before")
     :in_order(_) => "They run {words.join(", ")}."
   }
 }
@@ -82,6 +82,11 @@ fn crossing_remark(is_true: Bool, words: [Text]) -> Text {
     [word] => "The grid has only {word}."
     else => "The grid has {series(words)}, but no such crossing."
   }
+}
+
+fn tie_remark(grid: Grid) -> Text? {
+  longest = grid.entries.filter(entry => is_longest(grid, entry)).map(entry => entry.word)
+  if longest.size > 1 { "{series(longest)} tie for longest." } else { none }
 }
 
 // The first of `words` is the longest, and the rest are on the wrong side of it.
