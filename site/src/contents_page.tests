@@ -49,3 +49,24 @@ test "an appendix has an address, which gives everyone the same puzzle" {
 test "an address that names no part opens the first chapter" {
   expect open_tab("/?part=chapter-99").texts(css(".book h2")) == ["The Tuesday Fragment"]
 }
+
+test "an appendix that was opened at random can be found again after playing something else" {
+  tab = open_tab("/")
+  tab.click("Contents")
+  tab.click("Open an appendix at random")
+  heading = tab.texts(css(".book hgroup p"))[0]
+  tab.click(css(".clues > :first-child > :nth-child(2)"))
+  tab.press("down")
+  tab.press("enter")
+  expect tab.texts(css(".ledger h2")) == ["1 change"]
+  left = letters(tab)
+  tab.visit("/?part=chapter-1")
+  write(tab, "2 Down, EWE", "eye")
+
+  later = open_tab("/")
+  later.click("Contents")
+  expect later.texts(css(".numeral"))[8..] == [heading]
+  expect later.texts(css(".standing"))[8..] == ["in hand"]
+  later.click(css("dialog a", showing: heading))
+  expect letters(later) == left
+}
