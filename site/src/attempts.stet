@@ -1,6 +1,6 @@
 // What's saved of the player's work, and the rules for changing it.
 import json { Json }
-import ./contents { Part }
+import ./contents { Part, chapter_count }
 import ./grid { Entry, Grid, is_change }
 import ./puzzle { Puzzle, Win }
 import ./trail { Trail }
@@ -26,6 +26,15 @@ pub fn Progress.changes_in(self, part: Part) -> List<Entry> {
 pub fn Progress.best_in(self, part: Part) -> Int? { @attempts.get(part.key())?.best }
 
 pub fn Progress.last_part(self) -> Part { Part.from_key(@last_played) else :chapter(1) }
+
+pub fn Progress.listed_parts(self) -> List<Part> {
+  // The contents lead back to all of the player's work.
+  claim every part: Part {
+    if not @changes_in(part).is_empty() or @best_in(part) is not none { result.has(part) }
+  }
+
+  List.filled_by(chapter_count, at => Part.chapter(at + 1))
+}
 
 pub fn Progress.take_step(edit self, part: Part, step: Step) {
   spec kept = Trail.replay(part.open().puzzle.start(), old @changes_in(part))

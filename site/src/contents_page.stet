@@ -1,7 +1,7 @@
 // The table of contents, which shows how each chapter stands and opens any of them.
 import router
 import widgets/dialog
-import ./contents { Part, appendix_count, chapter_count }
+import ./contents { Part, appendix_count }
 import ./progress
 
 pub view ContentsPage(current: Part, on.close) {
@@ -13,8 +13,7 @@ pub view ContentsPage(current: Part, on.close) {
   <dialog.Dialog class="leaf" aria-label="Contents" on.close={on.close()}>
     <h2>"Contents"</h2>
     <ol>
-      for number in 1..=chapter_count {
-        part = Part.chapter(number)
+      for part in progress.listed_parts() key part {
         <li>
           <a
             href={part.address()}

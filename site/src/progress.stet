@@ -10,6 +10,8 @@ pub fn changes_in(part: Part) -> List<Entry> { @saved.value.changes_in(part) }
 
 pub fn best_in(part: Part) -> Int? { @saved.value.best_in(part) }
 
+pub fn listed_parts() -> List<Part> { @saved.value.listed_parts() }
+
 pub fn last_played() -> Part { @saved.value.last_part() }
 
 pub fn write(part: Part, change: Entry) { save(part, :write(change)) }
