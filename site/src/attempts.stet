@@ -1,6 +1,6 @@
 // What's saved of the player's work, and the rules for changing it.
 import json { Json }
-import ./contents { Part, chapter_count }
+import ./contents { Part, all_parts }
 import ./grid { Entry, Grid, is_change }
 import ./puzzle { Puzzle, Win }
 import ./trail { Trail }
@@ -27,13 +27,16 @@ pub fn Progress.best_in(self, part: Part) -> Int? { @attempts.get(part.key())?.b
 
 pub fn Progress.last_part(self) -> Part { Part.from_key(@last_played) else :chapter(1) }
 
+// The chapters, and then the appendices that have been begun.
 pub fn Progress.listed_parts(self) -> List<Part> {
   // The contents lead back to all of the player's work.
   claim every part: Part {
     if not @changes_in(part).is_empty() or @best_in(part) is not none { result.has(part) }
   }
 
-  List.filled_by(chapter_count, at => Part.chapter(at + 1))
+  all_parts().filter(part => {
+    part is :chapter(_) or not @changes_in(part).is_empty() or @best_in(part) is not none
+  })
 }
 
 pub fn Progress.take_step(edit self, part: Part, step: Step) {

@@ -52,3 +52,16 @@ test "a chapter and the appendix with its number are kept apart" {
   expect progress.best_in(appendix) == 4 and progress.last_part() == appendix
   expect standing(progress) == (0, none)
 }
+
+test "the contents have the chapters, and in order the appendices with changes or a score" {
+  var progress = Progress()
+  for (part, count) in [(Part.appendix(300), 1), (Part.appendix(20), 1), (Part.appendix(1), 4)] {
+    changes = part.open().puzzle.route.changes
+    for change in changes[..count] { progress.take_step(part, :write(change)) }
+  }
+
+  progress.take_step(:appendix(1), :start_again)
+  progress.take_step(:appendix(20), :undo)
+  expect progress.listed_parts().map(part => part.heading())[7..]
+    == ["Chapter VIII", "Appendix 1", "Appendix 300"]
+}

@@ -12,6 +12,26 @@ pub type Part = chapter(ChapterNumber) | appendix(AppendixNumber)
 
 const numerals: List<Str> = ["I", "II", "III", "IV", "V", "VI", "VII", "VIII"]
 
+pub fn all_parts() -> List<Part> {
+  claim every part: Part { result.has(part) }
+
+  var parts = List<Part>()
+  for number in 1..chapter_count + 1 {
+    invariant every done: ChapterNumber { done >= number or parts.has(:chapter(done)) }
+
+    parts.push(:chapter(number))
+  }
+
+  for number in 1..appendix_count + 1 {
+    invariant every done: ChapterNumber { parts.has(:chapter(done)) }
+    invariant every done: AppendixNumber { done >= number or parts.has(:appendix(done)) }
+
+    parts.push(:appendix(number))
+  }
+
+  parts
+}
+
 pub fn Part.heading(self) -> Text {
   match self {
     :chapter(number) => "Chapter {numerals[number - 1]}"
@@ -56,6 +76,14 @@ pub fn Part.open(self) -> Chapter {
   }
 }
 
+// This is much quicker than opening an appendix, which has to be invented.
+pub fn Part.title(self) -> Text {
+  match self {
+    :chapter(number) => chapters[number - 1].title
+    :appendix(number) => appendix_title(number)
+  }
+}
+
 const provenances: List<Str> = [
   "Allotment", "Barber’s", "Bus-Shelter", "Canteen", "Coal-Shed", "Dowager’s", "Ferry",
   "Laundrette", "Left-Luggage", "Night-Porter’s", "Pavilion", "Picnic", "Signal-Box", "Staff-Room",
@@ -75,10 +103,14 @@ const openings: List<Str> = [
   "A glance at the envelope told me everything.",
 ]
 
-fn appendix(number: AppendixNumber) -> Chapter {
+fn appendix_title(number: AppendixNumber) -> Text {
   var rng = random.stream(number, 1)
+  "The {provenances[rng.below(provenances.size)]} {relics[rng.below(relics.size)]}"
+}
+
+fn appendix(number: AppendixNumber) -> Chapter {
   Chapter {
-    title: "The {provenances[rng.below(provenances.size)]} {relics[rng.below(relics.size)]}",
+    title: appendix_title(number),
     opening: openings[number % openings.size],
     puzzle: historian.invent(number),
   }

@@ -1,4 +1,4 @@
-// The table of contents, which shows how each chapter stands and opens any of them.
+// The table of contents, which shows how each chapter and begun appendix stands, and opens them.
 import router
 import widgets/dialog
 import ./contents { Part, appendix_count }
@@ -21,7 +21,7 @@ pub view ContentsPage(current: Part, on.close) {
             on.click={on.close()}
           >
             <span class="numeral small-caps">{part.heading()}</span>
-            <span class="title">{part.open().title}</span>
+            <span class="title">{part.title()}</span>
             <span class="standing" class.won={progress.best_in(part) is not none}>
               {standing(part)}
             </span>
@@ -29,7 +29,7 @@ pub view ContentsPage(current: Part, on.close) {
         </li>
       }
     </ol>
-    <p>"There are also {appendix_count.with_commas()} appendices. She stands by all of them."</p>
+    <p>"There are {appendix_count.with_commas()} appendices. She stands by all of them."</p>
     <footer>
       <button on.click={open_an_appendix()}>"Open an appendix at random"</button>
       <button on.click={on.close()}>"Close"</button>
@@ -39,7 +39,8 @@ pub view ContentsPage(current: Part, on.close) {
 
 fn standing(part: Part) -> Text {
   if progress.best_in(part) is some(best) {
-    star = if best <= part.open().puzzle.par() { "★ " } else { "" }
+    // An appendix gets no star, since finding its par would mean inventing it again.
+    star = if part is :chapter(_) and best <= part.open().puzzle.par() { "★ " } else { "" }
     return "{star}{best} footnotes"
   }
 
