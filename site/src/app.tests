@@ -57,6 +57,16 @@ test "on a phone nothing overflows, and the card leaves the grid in view" {
   expect card.x >= 0.0 and card.x + card.width <= 360.0
 }
 
+test "on a phone that's held sideways, the card doesn't cover the word being changed" {
+  set_time_limit(120s)
+  tab = open_tab("/")
+  tab.resize(740, 360)
+  tab.click("6 Across, DOLT")
+  wait(1s)
+  card = tab.bounding_box(css(".index-card"))
+  expect not tab.bounding_boxes(css(".selected .paper")).any(square => square.overlaps(card))
+}
+
 test "the keys undo a change and open the leaves, but not while a word is being typed" {
   tab = open_tab("/")
   write(tab, "2 Down, EWE", "eye")
