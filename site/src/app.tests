@@ -67,6 +67,30 @@ test "on a phone that's held sideways, the card doesn't cover the word being cha
   expect not tab.bounding_boxes(css(".selected .paper")).any(square => square.overlaps(card))
 }
 
+test "at any size of window, the whole grid and three words to choose from are in view" {
+  set_time_limit(120s)
+  (width, height) = each(
+    (320, 568),
+    (568, 320),
+    (640, 360),
+    (844, 390),
+    (800, 500),
+    (768, 1024),
+    (990, 600),
+    (1280, 720),
+  )
+
+  tab = open_tab("/?part=chapter-8")
+  tab.resize(width, height)
+  tab.click("9 Across, YAK")
+  wait(1s)
+  (grid, card) = (tab.bounding_box(css(".ground")), tab.bounding_box(css(".index-card")))
+  third = tab.bounding_boxes(css(".offer"))[2]
+  expect grid.y >= 0.0 and grid.y + grid.height <= F64(height) and not grid.overlaps(card)
+  expect third.y + third.height <= min(card.y + card.height, F64(height))
+  expect not tab.overflows_horizontally(css("html"))
+}
+
 test "the keys undo a change and open the leaves, but not while a word is being typed" {
   tab = open_tab("/")
   write(tab, "2 Down, EWE", "eye")
