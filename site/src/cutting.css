@@ -42,3 +42,7 @@ b { font: 700 0.88rem "Helvetica Neue", Arial, "Liberation Sans", sans-serif }
   .puzzle { max-width: max(15rem, 52dvh) }
   .clue { min-height: 2rem }
 }
+
+@media (34rem <= width <= 62rem) and (height <= 34rem) {
+  .puzzle:has(:global(.selected)) { max-width: min(19rem, 100dvh); scroll-margin-bottom: 0 }
+}

@@ -27,3 +27,9 @@
 @media (max-width: 42rem) {
   .desk { grid-template-columns: minmax(0, 28rem); gap: 1.2rem }
 }
+
+/* A short window has no room for the card under the grid, so it lies beside it. */
+@media (34rem <= width <= 62rem) and (height <= 34rem) {
+  .desk:has(:global(.index-card)) { grid-template-columns: minmax(0, 28rem); padding: 0 0 0 46vw }
+  .side :global(.index-card) { inset: 0 auto 0 0; width: 46vw; height: auto }
+}
