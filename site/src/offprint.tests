@@ -21,6 +21,16 @@ test "winning publishes a page with the final grid, and a footnote for every cha
   expect tab.is_focused(css(".offprint"))
 }
 
+test "the page has the player's own grid and marks, and not the historian's" {
+  tab = open_tab("/")
+  write(tab, "6 Across, DOLT", "dart")
+  win_first_chapter(tab)
+  wait(3s)
+  expect letters(tab) == "FETAEWWHEELIODART" and tab.count(css(".offprint")) == 1
+  expect tab.texts(css(".prose sup")) == ["1", "2", "3", "4"]
+  expect tab.has_text(css(".prose"), "There were exactly four Es.3 No animal stood in the north.4")
+}
+
 test "a change that was undone gets no footnote, but one that was overwritten does" {
   tab = open_tab("/")
   write(tab, "2 Down, EWE", "eye")

@@ -33,6 +33,36 @@ test "starting again asks first" {
   expect letters(tab) == untouched
 }
 
+type TakingBack = button | keys | start_again
+
+test "each way of taking changes back acts on the part that's open, and on no other" {
+  set_time_limit(120s)
+  part = each(Part.chapter(2), Part.appendix(1))
+  how = TakingBack.all[each(0..TakingBack.all.size)]
+  route = part.open().puzzle.route
+  tab = open_tab("/")
+  write(tab, "2 Down, EWE", "eye")
+  tab.visit("/?part={part.key()}")
+  for at, change in route.changes[..2] {
+    grid = route.grids[at]
+    write(tab, "{grid.shape.name_of(change.slot)}, {grid.word_at(change.slot)}", change.word)
+  }
+
+  match how {
+    :button => tab.click("Undo")
+    :keys => tab.press("ctrl+z")
+    :start_again => {
+      tab.click("Start again")
+      tab.click("Peel them off")
+    }
+  }
+
+  expect tab.texts(css(".ledger h2"))
+    == [if how == :start_again { "0 changes" } else { "1 change" }]
+  tab.visit("/?part=chapter-1")
+  expect letters(tab) == "HAZEOYBLUESIODOLT"
+}
+
 test "changes outlast a reload" {
   tab = open_tab("/")
   write(tab, "2 Down, EWE", "eye")
