@@ -1,0 +1,28 @@
+// What the book would say if a word were written.
+import ./grid { Entry, Grid, is_change }
+import ./puzzle { agrees }
+import ./statement { Statement }
+import ./wording
+
+// All that the book says about how one claim stands: its stamp, and the note under it.
+pub data Ruling { is_true: Bool, note: Text }
+
+// `rulings` has an item for each claim, which is none if the claim would read as it does now.
+pub data Forecast { rulings: List<Ruling?>, wins: Bool }
+
+// The book is printed from this, and so are the forecasts.
+pub fn ruling_on(statement: Statement, grid: Grid) -> Ruling {
+  finding = statement.check(grid)
+  Ruling { is_true: finding.is_true, note: wording.remark(statement, finding, grid) }
+}
+
+// A word that's blocked has no forecast.
+pub fn Forecast.of(book: [Statement], grid: Grid, change: Entry) -> Forecast? {
+  after = grid.with_entry(change) catch _ { return none }
+  rulings = book.map(statement => {
+    ruling = ruling_on(statement, after)
+    if ruling == ruling_on(statement, grid) { none } else { some(ruling) }
+  })
+
+  Forecast { rulings, wins: agrees(book, after) }
+}
