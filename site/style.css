@@ -17,6 +17,7 @@
   --red-ink: #ad2318;
   --green-ink: #1f6b3d;
   --blue-ink: #1d3f94;
+  --pencil: #5c5850;
   --highlighter: #fbe38a;
   --lifted: 0 1px 2px #0006, 0 12px 28px -8px #000a;
 }

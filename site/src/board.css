@@ -18,7 +18,7 @@
 
 .pencilling { pointer-events: none }
 .tracing { fill: #fdf3c9; stroke: #77705f; stroke-dasharray: 3 3 }
-.pencil { font: italic 35px var(--font-sans); text-anchor: middle; fill: #5c5850 }
+.pencil { font: italic 35px var(--font-sans); text-anchor: middle; fill: var(--pencil) }
 .spoiled { fill: none; stroke: var(--red-ink); stroke-width: 3; stroke-dasharray: 0.015 0.01 }
 
 .compass { pointer-events: none }

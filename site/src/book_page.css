@@ -66,6 +66,13 @@ li { margin: 0 }
 .sentence { font-size: 1.08rem; line-height: 1.25; color: var(--ink) }
 .remark { font-size: 0.9rem; font-style: italic; line-height: 1.25; color: var(--verdict) }
 
+/* A forecast is laid over room that's kept for it. The spare width is for a note of wider letters. */
+.room { position: relative; grid-column: 1 / -1; min-height: 1lh; margin-top: 0.1rem; font-size: 0.9rem; font-style: italic; line-height: 1.25 }
+.room::before { content: attr(data-longest); display: block; padding: 0 1.2rem 0 4.35rem; visibility: hidden }
+.forecast { position: absolute; inset: 0 0 auto; display: grid; grid-template-columns: 3.6rem 1fr; align-items: start; gap: 0.75rem; color: var(--pencil) }
+.forecast b { outline: 1px dashed; outline-offset: -1px; border-radius: 3px; text-align: center; background: #fdf3c9 }
+.claim:has(.room) { padding-block: 0.1rem }
+
 .aside { margin-top: auto; font-size: 0.85rem; font-style: italic; text-align: center; color: var(--faded-ink) }
 
 @keyframes stamp { from { scale: 2.2; opacity: 0 } 70% { scale: 0.94 } }
@@ -75,4 +82,9 @@ li { margin: 0 }
   .running-head { display: none }
   h2 { font-size: 1.35rem }
   .sentence, .opening { font-size: 1rem }
+}
+
+/* In a short window, the claims need the space for their forecasts. */
+@media (max-height: 49rem) {
+  .book:has(.room) :is(.running-head, .opening) { display: none }
 }

@@ -3,6 +3,7 @@ import ./board { Evidence }
 import ./book_page { BookPage }
 import ./chapters { Chapter }
 import ./cutting { Cutting, clue_id }
+import ./forecast { Forecast }
 import ./grid { Entry }
 import ./hints { hint_for }
 import ./ledger { Ledger }
@@ -38,6 +39,8 @@ pub view Desk(
     statement = chapter.puzzle.book[at]
     Evidence { finding: statement.check(@grid), region: statement.region() }
   })
+
+  live forecast = if @pencilled is some(offer) { Forecast.of(chapter.puzzle.book, @grid, offer.change) } else { none }
 
   live hint = if @hinted_at == trail.changes { some(hint_for(chapter.puzzle, trail)) } else { none }
   live remark = if @hint is some(hint) {
@@ -95,6 +98,8 @@ pub view Desk(
       heading={heading}
       chapter={chapter}
       grid={@grid}
+      selected={@selected}
+      forecast={@forecast}
       pinned={@pinned}
       hovered={edit @hovered}
       on.press={pin(value)}
@@ -114,6 +119,7 @@ pub view Desk(
           key={slot}
           grid={@grid}
           slot={slot}
+          would_win={@forecast?.wins == true}
           on.pencil={pencil(value)}
           on.write={write(value)}
           on.close={put_card_away()}

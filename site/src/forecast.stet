@@ -1,6 +1,8 @@
 // What the book would say if a word were written.
+import ./fitting { moves_in }
 import ./grid { Entry, Grid, is_change }
 import ./puzzle { agrees }
+import ./shape { Slot }
 import ./statement { Statement }
 import ./wording
 
@@ -25,4 +27,14 @@ pub fn Forecast.of(book: [Statement], grid: Grid, change: Entry) -> Forecast? {
   })
 
   Forecast { rulings, wins: agrees(book, after) }
+}
+
+// For each claim, the longest note that any word in this slot could forecast.
+pub fn longest_notes(book: [Statement], grid: Grid, slot: Slot) -> List<Text> {
+  moves = moves_in(grid, slot)
+  book.map(statement => {
+    present = ruling_on(statement, grid)
+    changed = moves.map(move => ruling_on(statement, move.after)).filter(ruling => ruling != present)
+    changed.max_by(ruling => ruling.note.size)?.note else ""
+  })
 }

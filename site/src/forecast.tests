@@ -1,6 +1,5 @@
 import ./contents { Part }
 import ./samples { entry_in }
-import ./trail { Trail }
 
 fn forecast_at_start(part: Part, name: Str, word: Str) -> Forecast? {
   puzzle = part.open().puzzle

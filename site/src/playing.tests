@@ -49,3 +49,15 @@ pub fn fidget(tab: BrowserTab, edit rng: Rng) -> List<Fidget> {
 
   done
 }
+
+// Each claim's forecast, which is "" if it has none.
+pub fn forecasts(tab: BrowserTab) -> List<Text> {
+  List.filled_by(tab.count(css(".claim")), at => {
+    tab.texts(css(".book li:nth-child({at + 1}) .forecast > :not(.sr-only)")).join(": ")
+  })
+}
+
+pub fn saved(tab: BrowserTab) -> Text? { tab.stored(:local, "the-book-is-never-wrong") }
+
+// A word's row on the card.
+pub fn row(word: Str) -> Text { css(".offer b", text: word) }

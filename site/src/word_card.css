@@ -20,9 +20,12 @@ h2 b { font-size: 1.1rem }
 .search { display: grid; grid-template-columns: 1fr 1fr; gap: 0.4rem; padding: 0.6rem 0.9rem 0.3rem }
 .search > * { width: 100%; min-width: 0; font-size: 1rem }
 
-.tally, .objection { margin: 0; padding: 0 0.9rem 0.3rem; font-size: 0.88rem; font-style: italic }
-.tally { color: var(--faded-ink) }
-.objection { font-style: normal; color: var(--red-ink) }
+.summary, .objection { margin: 0; padding: 0 0.9rem 0.3rem; font-size: 0.88rem }
+.summary { display: flex; align-items: center; gap: 0.5rem; font-style: italic }
+.summary p { margin: 0 }
+.tally { flex: 1; color: var(--faded-ink) }
+.winner { font-weight: 700; color: var(--pencil) }
+.objection { color: var(--red-ink) }
 
 .offers { min-height: 0; overflow-y: auto; border-top: 1px solid #b9d2e4 }
 .offers :global([role="listbox"]) { max-height: none; margin: 0; padding: 0; overflow: visible }

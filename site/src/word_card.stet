@@ -9,7 +9,14 @@ import ./tags { Tags }
 import ./wording
 
 // `on.pencil` hears which word the player is considering, and `on.write` the one that's chosen.
-pub view WordCard(grid: Grid, slot: Slot, on.pencil: Offer?, on.write: Entry, on.close) {
+pub view WordCard(
+  grid: Grid,
+  slot: Slot,
+  would_win: Bool,
+  on.pencil: Offer?,
+  on.write: Entry,
+  on.close,
+) {
   var letters = ""
   var tag: Tag? = none
 
@@ -102,7 +109,12 @@ pub view WordCard(grid: Grid, slot: Slot, on.pencil: Offer?, on.write: Entry, on
       </select>
     </div>
     if @objection is some(text) { <p class="objection" role="alert">{text}</p> }
-    <p class="tally">{tally(@offers, @search)}</p>
+    <div class="summary">
+      <p class="tally">{tally(@offers, @search)}</p>
+      <p class="winner" role="status">
+        if would_win { "This would win." }
+      </p>
+    </div>
     <div class="offers" class.browsing={@is_browsing} on.pointerleave={@pointed = none}>
       <combobox.Listbox list={@list} popup_label="Words">
         view row(offer) {
