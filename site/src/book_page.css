@@ -72,10 +72,22 @@ li { margin: 0 }
 .forecast { position: absolute; inset: 0 0 auto; display: grid; grid-template-columns: 3.6rem 1fr; align-items: start; gap: 0.75rem; color: var(--pencil) }
 .forecast b { outline: 1px dashed; outline-offset: -1px; border-radius: 3px; text-align: center; background: #fdf3c9 }
 .claim:has(.room) { padding-block: 0.1rem }
+li:has(.room) + li { border-top: 1px solid #29231c22 }
 
 .aside { margin-top: auto; font-size: 0.85rem; font-style: italic; text-align: center; color: var(--faded-ink) }
 
 @keyframes stamp { from { scale: 2.2; opacity: 0 } 70% { scale: 0.94 } }
+
+/* The card lies over the bottom of the window, as desk.css has it. */
+@media (max-width: 62rem) {
+  ol { scroll-margin-bottom: 44dvh }
+  .claim:has(.room) .sentence { font-size: 0.95rem; line-height: 1.15 }
+  .claim:has(.room) :is(.remark, .room) { font-size: 0.85rem; line-height: 1.15 }
+}
+
+@media (34rem <= width <= 62rem) and (height <= 34rem) {
+  ol { scroll-margin-bottom: 0 }
+}
 
 @media (max-width: 42rem) {
   .book { min-height: 0; margin-right: 0.6rem; padding: 0.2rem 0.9rem 0.7rem 1.4rem }

@@ -27,7 +27,7 @@ pub view BookPage(
       <h2>{chapter.title}</h2>
     </hgroup>
     <p class="opening">{chapter.opening}</p>
-    <ol>
+    <ol id="claims">
       for i, statement in chapter.puzzle.book key i {
         <li on.pointerenter={if not event.touch { @hovered = i }} on.pointerleave={@hovered = none}>
           <PrintedClaim

@@ -40,7 +40,11 @@ pub view Desk(
     Evidence { finding: statement.check(@grid), region: statement.region() }
   })
 
-  live forecast = if @pencilled is some(offer) { Forecast.of(chapter.puzzle.book, @grid, offer.change) } else { none }
+  live forecast = if @pencilled is some(offer) {
+    Forecast.of(chapter.puzzle.book, @grid, offer.change)
+  } else {
+    none
+  }
 
   live hint = if @hinted_at == trail.changes { some(hint_for(chapter.puzzle, trail)) } else { none }
   live remark = if @hint is some(hint) {
@@ -71,6 +75,12 @@ pub view Desk(
   fn pencil(offer: Offer?) {
     @pencilled = offer
     if offer is not none { @hovered = none }
+  }
+
+  // On a phone, the book is out of sight while the grid is in view.
+  fn tap(offer: Offer) {
+    pencil(copy offer)
+    Window.scroll_into_view(if offer.fits() { "claims" } else { "puzzle" })
   }
 
   fn select(slot: Slot) {
@@ -119,8 +129,10 @@ pub view Desk(
           key={slot}
           grid={@grid}
           slot={slot}
+          pencilled={@pencilled}
           would_win={@forecast?.wins == true}
           on.pencil={pencil(value)}
+          on.tap={tap(value)}
           on.write={write(value)}
           on.close={put_card_away()}
         />

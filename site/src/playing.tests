@@ -1,6 +1,6 @@
 // Steps and questions that several files' page tests share.
 import random { Rng }
-import test_tabs { BrowserTab, css }
+import test_tabs { BrowserTab, css, open_blank_tab }
 
 // The letters that are drawn, row by row.
 pub fn letters(tab: BrowserTab) -> Text { tab.texts(css(".letter")).join("") }
@@ -61,3 +61,11 @@ pub fn saved(tab: BrowserTab) -> Text? { tab.stored(:local, "the-book-is-never-w
 
 // A word's row on the card.
 pub fn row(word: Str) -> Text { css(".offer b", text: word) }
+
+pub fn open_phone(address: Str, width: Int = 390, height: Int = 844) -> BrowserTab {
+  tab = open_blank_tab()
+  tab.add_touch_screen()
+  tab.resize(width, height)
+  tab.visit(address)
+  tab
+}

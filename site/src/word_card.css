@@ -21,8 +21,10 @@ h2 b { font-size: 1.1rem }
 .search > * { width: 100%; min-width: 0; font-size: 1rem }
 
 .summary, .objection { margin: 0; padding: 0 0.9rem 0.3rem; font-size: 0.88rem }
-.summary { display: flex; align-items: center; gap: 0.5rem; font-style: italic }
+/* It has the height of its button even without one, so that a second tap finds the same word. */
+.summary { display: flex; flex: none; min-height: 2.2rem; align-items: center; gap: 0.5rem; font-style: italic }
 .summary p { margin: 0 }
+.summary button { height: 1.9rem; min-height: 0; font-style: normal }
 .tally { flex: 1; color: var(--faded-ink) }
 .winner { font-weight: 700; color: var(--pencil) }
 .objection { color: var(--red-ink) }
@@ -43,7 +45,10 @@ h2 b { font-size: 1.1rem }
   line-height: 1.3;
   cursor: pointer;
 }
-.offer:hover { background: #fbe38a77 }
+@media (hover: hover) {
+  .offer:hover { background: #fbe38a77 }
+}
+.offer.held { background: var(--highlighter) }
 .offer small { margin-left: auto; font-size: 0.75rem; color: var(--blue-ink) }
 .blocked b { font-weight: 400; color: var(--faded-ink) }
 .blocked small { color: var(--red-ink) }

@@ -9,11 +9,14 @@ import ./tags { Tags }
 import ./wording
 
 // `on.pencil` hears which word the player is considering, and `on.write` the one that's chosen.
+// `on.tap` hears of a word that a finger has pencilled. `pencilled` is what the desk shows.
 pub view WordCard(
   grid: Grid,
   slot: Slot,
+  pencilled: Offer?,
   would_win: Bool,
   on.pencil: Offer?,
+  on.tap: Offer,
   on.write: Entry,
   on.close,
 ) {
@@ -24,19 +27,26 @@ pub view WordCard(
   var tried: Text? = none
   var pointed: Text? = none
 
+  // A finger can't rest on a word, so the one that it taps is held in pencil.
+  var held: Text? = none
+  var is_touching = false
+
   // The list's first word is always active, but that doesn't count until the keys have been used,
   // or while the focus is outside the field.
   var is_browsing = false
 
   live search = Search { letters: @letters, tag: @tag }
   live offers = offers_for(grid, slot, @search)
-  live list = combobox.choices(@offers, mode: :always_open, on.pick: try_word(value.change.word))
+  live list = combobox.choices(@offers, mode: :always_open, on.pick: pick(value))
   live active = if @is_browsing and @list.active is some(at) { @offers.get(at) } else { none }
-  live considered = if @pointed is none {
+  live considered = if @pointed is none and @active is not none {
     @active
   } else {
-    @offers.first_where(offer => @pointed == offer.change.word)
+    wanted = if @pointed is none { @held } else { @pointed }
+    @offers.first_where(offer => wanted == offer.change.word)
   }
+
+  live can_write_held = pencilled is some(offer) and offer.fits() and @held == offer.change.word
 
   live objection = if @tried is some(word) {
     objection_to(grid, Entry { slot, word })
@@ -55,8 +65,24 @@ pub view WordCard(
     if objection_to(grid, change) is none { on.write(change) } else { @tried = word }
   }
 
+  fn pick(offer: Offer) {
+    is_second_tap = @can_write_held and @held == offer.change.word
+    if @is_touching and not is_second_tap { hold(offer) } else { try_word(offer.change.word) }
+  }
+
+  // A blocked word has no second tap to wait for, so it's refused at once.
+  fn hold(offer: Offer) {
+    (@held, @pointed, @is_browsing) = (offer.change.word, none, false)
+    @tried = if offer.fits() { none } else { offer.change.word }
+    on.tap(offer)
+  }
+
+  fn write_held() {
+    if @can_write_held and @held is some(word) { try_word(word) }
+  }
+
   fn search_again() {
-    (@tried, @pointed) = (none, none)
+    (@tried, @pointed, @held) = (none, none, none)
     @list.start_over()
   }
 
@@ -66,11 +92,16 @@ pub view WordCard(
     if key.key is not "ArrowDown" | "ArrowUp" | "Enter" { return }
     key.prevent_default()
     if key.key == "Enter" {
-      if @is_browsing { try_word(@considered?.change.word else @search.word()) }
+      if @is_browsing {
+        try_word(@considered?.change.word else @search.word())
+      } else {
+        write_held()
+      }
+
       return
     }
 
-    @pointed = none
+    (@pointed, @held) = (none, none)
     if @is_browsing { _ = @list.press(key) }
     @is_browsing = true
   }
@@ -114,11 +145,23 @@ pub view WordCard(
       <p class="winner" role="status">
         if would_win { "This would win." }
       </p>
+      if @can_write_held {
+        <button class="small primary" on.click={write_held()}>"Write"</button>
+      }
     </div>
-    <div class="offers" class.browsing={@is_browsing} on.pointerleave={@pointed = none}>
+    <div
+      class="offers"
+      class.browsing={@is_browsing}
+      on.pointerdown={@is_touching = event.touch or event.pen}
+      on.pointerleave={@pointed = none}
+    >
       <combobox.Listbox list={@list} popup_label="Words">
         view row(offer) {
-          <OfferRow offer={offer} on.pointermove={@pointed = offer.change.word}/>
+          <OfferRow
+            offer={offer}
+            class.held={@held == offer.change.word}
+            on.pointermove={if not event.touch { @pointed = offer.change.word }}
+          />
         }
         view heading(offer, at) {
           if not offer.fits() and (at == 0 or @offers.get(at - 1)?.fits() == true) {
