@@ -58,6 +58,14 @@ pub fn Slot.crosses(self, other: Slot) -> Bool {
   @direction != other.direction and any steps in 0..@length { other.covers(@square(steps)) }
 }
 
+// How far along this slot it meets one that crosses it.
+pub fn Slot.steps_to(self, other: Slot) -> Int {
+  match @direction {
+    :across => Int(other.column) - @column
+    :down => Int(other.row) - @row
+  }
+}
+
 pub type Shape {
   pub readonly size: Length,
   pub readonly open_squares: List<Square>,
