@@ -84,9 +84,7 @@ view Pencilling(offer: Offer, grid: Grid) {
         </g>
       }
     }
-    if offer.prospect is :blocked(:unlisted(spoiled)) {
-      for i, entry in spoiled key i { <Loop slot={entry.slot} class="spoiled"/> }
-    }
+    for slot in offer.spoiled() key slot { <Loop slot={slot} class="spoiled"/> }
   </g>
 }
 

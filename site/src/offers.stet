@@ -2,10 +2,14 @@
 import ./fitting { Crossings }
 import ./grid { Entry, Grid, Refusal }
 import ./lexicon { Tag }
+import ./reach { Reach }
 import ./shape { Slot }
 import ./trail { Revision, knock_ons }
 
-pub type Prospect = fits(knock_ons: List<Revision>) | blocked(Refusal)
+pub type Prospect =
+  | fits(knock_ons: List<Revision>)
+  | within_reach(spoiled: List<Slot>)
+  | blocked(Refusal)
 
 pub data Offer { change: Entry, prospect: Prospect }
 
@@ -15,28 +19,43 @@ const max_blocked = 30
 
 pub fn Offer.fits(self) -> Bool { @prospect is :fits(_) }
 
+pub fn Offer.is_within_reach(self) -> Bool { @prospect is :within_reach(_) }
+
+// The crossings that the word would leave unlisted.
+pub fn Offer.spoiled(self) -> List<Slot> {
+  match @prospect {
+    :within_reach(spoiled) => spoiled
+    :blocked(:unlisted(entries)) => entries.map(entry => entry.slot)
+    else => []
+  }
+}
+
 // The letters as the grid would have them.
 pub fn Search.word(self) -> Text { @letters.trim().upper_ascii() }
 
-// Every matching word that fits comes first. A search also turns up the nearest of those that
-// don't, since they show which crossing to alter first.
-pub fn offers_for(grid: Grid, slot: Slot, search: Search) -> List<Offer> {
+// Every matching word that fits comes first, and then each that's `in_reach`. A search also turns
+// up the nearest of the rest, since they show which crossings are in the way.
+pub fn offers_for(grid: Grid, slot: Slot, search: Search, in_reach: [Reach]) -> List<Offer> {
+  hopeful = in_reach.filter(reach => search.matches(reach.word)).map(reach => {
+    Offer { change: Entry { slot, word: reach.word }, prospect: :within_reach(reach.spoiled) }
+  })
+
   crossings = Crossings.of(grid, slot)
-  (letters, current) = (search.word(), grid.word_at(slot))
+  (current, listed) = (grid.word_at(slot), Set.of(hopeful.map(offer => offer.change.word)))
   var words = lexicon.words_of_length(slot.length).filter(word => {
-    word != current and word.contains(letters) and has_wanted_tag(word, search)
+    word != current and not listed.has(word) and search.matches(word)
   })
 
   words.sort_by(word => crossings.spoiled_by(word))
   clear = words.count(word => crossings.spoiled_by(word) == 0)
   offers = words.first_items(clear + max_blocked).map(word => offer_of(grid, Entry { slot, word }))
   fitting = offers.filter(offer => offer.fits())
-  if letters.is_empty() and search.tag is none { return fitting }
-  fitting + offers.filter(offer => not offer.fits()).first_items(max_blocked)
+  if search.word().is_empty() and search.tag is none { return fitting + hopeful }
+  fitting + hopeful + offers.filter(offer => not offer.fits()).first_items(max_blocked)
 }
 
-fn has_wanted_tag(word: Str, search: Search) -> Bool {
-  if search.tag is some(tag) { lexicon.has_tag(word, tag) } else { true }
+fn Search.matches(self, word: Str) -> Bool {
+  word.contains(@word()) and if @tag is some(tag) { lexicon.has_tag(word, tag) } else { true }
 }
 
 fn offer_of(grid: Grid, change: Entry) -> Offer {

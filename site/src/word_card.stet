@@ -3,9 +3,10 @@ import icons { Icon }
 import widgets/combobox
 import ./grid { Entry, Grid }
 import ./lexicon { Tag }
+import ./offer_list { OfferList }
 import ./offers { Offer, Search, offers_for }
+import ./reach { words_within_reach }
 import ./shape { Slot }
-import ./tags { Tags }
 import ./wording
 
 // `on.pencil` hears which word the player is considering, and `on.write` the one that's chosen.
@@ -36,7 +37,8 @@ pub view WordCard(
   var is_browsing = false
 
   live search = Search { letters: @letters, tag: @tag }
-  live offers = offers_for(grid, slot, @search)
+  live in_reach = words_within_reach(grid, slot)
+  live offers = offers_for(grid, slot, @search, @in_reach)
   live list = combobox.choices(@offers, mode: :always_open, on.pick: pick(value))
   live active = if @is_browsing and @list.active is some(at) { @offers.get(at) } else { none }
   live considered = if @pointed is none and @active is not none {
@@ -104,6 +106,11 @@ pub view WordCard(
     (@pointed, @held) = (none, none)
     if @is_browsing { _ = @list.press(key) }
     @is_browsing = true
+
+    // The row may be too far off to have been drawn.
+    if @active is some(offer) and not offer.fits() {
+      Window.reveal_row(@list.id, offer.change.word)
+    }
   }
 
   <section class="index-card" aria-label="Replacements">
@@ -149,27 +156,17 @@ pub view WordCard(
         <button class="small primary" on.click={write_held()}>"Write"</button>
       }
     </div>
-    <div
-      class="offers"
-      class.browsing={@is_browsing}
+    <OfferList
+      list={@list}
+      offers={@offers}
+      shape={grid.shape}
+      held={@held}
+      is_browsing={@is_browsing}
+      on.point={@pointed = value}
       on.pointerdown={@is_touching = event.touch or event.pen}
-      on.pointerleave={@pointed = none}
-    >
-      <combobox.Listbox list={@list} popup_label="Words">
-        view row(offer) {
-          <OfferRow
-            offer={offer}
-            class.held={@held == offer.change.word}
-            on.pointermove={if not event.touch { @pointed = offer.change.word }}
-          />
-        }
-        view heading(offer, at) {
-          if not offer.fits() and (at == 0 or @offers.get(at - 1)?.fits() == true) {
-            <p class="divider small-caps">"Blocked, for now"</p>
-          }
-        }
-      </combobox.Listbox>
-    </div>
+      // A mouse leaves the focus in the field, and a finger puts the keyboard away.
+      on.mousedown={if not @is_touching { event.prevent_default() }}
+    />
   </section>
 }
 
@@ -183,27 +180,11 @@ fn objection_to(grid: Grid, change: Entry) -> Text? {
 
 fn tally(offers: [Offer], search: Search) -> Text {
   match offers.count(offer => offer.fits()) {
-    0 if search == Search {} => "Nothing else fits here. Alter a crossing word first."
+    0 if offers.any(offer => offer.is_within_reach()) => "No word fits yet."
+    0 if search == Search {} => "No other word fits here, or is within reach."
     0 if offers.is_empty() => "No other listed word of this length matches."
-    0 => "None of these fits yet."
+    0 => "None of these fits, or is within reach."
     1 => "1 word fits."
     count => "{count} words fit."
-  }
-}
-
-view OfferRow(offer: Offer, ...span) {
-  <span class="offer" class.blocked={not offer.fits()} ...>
-    <b>{offer.change.word}</b>
-    <Tags word={offer.change.word}/>
-    <small>{side_effects(offer)}</small>
-  </span>
-}
-
-fn side_effects(offer: Offer) -> Text {
-  match offer.prospect {
-    :fits(knock_ons) => knock_ons.map(other => "{other.was} → {other.now.word}").join(", ")
-    :blocked(:unlisted(entries)) => "makes {entries.map(entry => entry.word).join(", ")}"
-    :blocked(:repeated(word)) => "repeats {word}"
-    :blocked(_) => ""
   }
 }

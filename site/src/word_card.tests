@@ -1,10 +1,14 @@
 import random
-import test_tabs { BrowserTab, css, open_tab, role }
-import ./playing { fidget, letters, verdicts, write }
+import test_tabs { BrowserTab, css, open_tab, role, wait }
+import ./playing { fidget, letters, row, verdicts, write }
 
 with test_tabs
 
 const untouched = "HAZEOWBLUESIODOLT"
+
+fn headings(tab: BrowserTab) -> List<Text> {
+  tab.texts(css(".divider")).map(text => text.lower_ascii())
+}
 
 test "a word is pasted in, alters its crossings, and turns the claims" {
   tab = open_tab("/")
@@ -34,7 +38,7 @@ test "the list can be narrowed by subject, and a word picked from it" {
   tab.type("Subject", "body parts")
   expect tab.texts(css(".tally")) == ["1 word fits."]
   expect tab.texts(css(".offer:not(.blocked) b")) == ["EYE"]
-  expect tab.count(css(".divider")) == 1
+  expect headings(tab) == ["within reach", "blocked, for now"]
   tab.click(css(".offer:not(.blocked)"))
   expect letters(tab) == "HAZEOYBLUESIODOLT"
 }
@@ -225,4 +229,43 @@ test "a card that was open while the grid changed reads the same as one opened a
   write(late, clue, crossing)
   be_refused(late, word)
   expect card_and_pencil(early) == card_and_pencil(late)
+}
+
+test "where nothing fits, the words within reach are listed with the slots to alter" {
+  tab = open_tab("/?part=chapter-5")
+  tab.click("5 Across, POACHER")
+  expect tab.texts(css(".tally")) == ["No word fits yet."] and headings(tab) == ["within reach"]
+  expect tab.texts(css(".offer b"))
+    == ["FEATHER", "HEATHER", "LEATHER", "TEACHER", "WEATHER", "BROTHER"]
+  expect tab.texts(css(".offer small"))
+    == List<Text>.filled(5, "alter 1 Down") + ["alter 1 Down and 4 Down"]
+  tab.hover(row("BROTHER"))
+  expect tab.count(css(".spoiled")) == 2 and tab.count(css(".forecast")) == 0
+  tab.type("Letters or a word", "butcher")
+  expect tab.texts(css(".tally")) == ["None of these fits, or is within reach."]
+  expect headings(tab) == ["blocked, for now"]
+}
+
+test "the card says when nothing fits or is within reach" {
+  tab = open_tab("/?part=appendix-1")
+  tab.click(css(".clue", showing: "OSTRICH"))
+  expect tab.texts(css(".tally")) == ["No other word fits here, or is within reach."]
+  expect tab.count(css(".offer")) == 0
+}
+
+test "the last of over a thousand words within reach can be got to, by keys or by scrolling" {
+  set_time_limit(120s)
+  by_keys = each(true, false)
+  tab = open_tab("/?part=appendix-2")
+  tab.click(css(".clue", showing: "YARD"))
+  expect tab.count(css(".offer")) < 100
+  if by_keys {
+    tab.press("up")
+    tab.press("up")
+  } else {
+    for _ in 0..3 { tab.scroll_by(css(".offers"), 0.0, 50000.0) }
+  }
+
+  wait(1s)
+  expect tab.bounding_box(row("WREN")).overlaps(tab.bounding_box(css(".offers")))
 }

@@ -1,0 +1,74 @@
+// The list of words on the card. The combobox supplies its keys, but its rows are drawn here, since
+// over a thousand words can be within reach, and drawing them all would keep the player waiting.
+import widgets/combobox
+import ./offers { Offer }
+import ./shape { Shape }
+import ./tags { Tags }
+import ./wording { series }
+
+// `offers` are the list's options, and `held` is a word to keep marked. The list's active word is
+// only marked while `is_browsing`. `on.point` hears which word is under the mouse.
+pub view OfferList(
+  list: combobox.choices<Offer>,
+  offers: [Offer],
+  shape: Shape,
+  held: Text?,
+  is_browsing: Bool,
+  on.point: Text?,
+  ...div,
+) {
+  <div
+    id={list.id}
+    class="offers"
+    class.browsing={is_browsing}
+    role="listbox"
+    aria-label="Words"
+    on.pointerleave={on.point(none)}
+    ...
+  >
+    for at, offer in offers if offer.fits() key offer.change.word {
+      <OfferRow list={list} at={at} offer={offer} shape={shape} held={held} on.point={on.point(value)}/>
+    }
+    for at, offer in offers if not offer.fits() key offer.change.word row_height 32 {
+      if at == 0 or heading_for(offers[at - 1]) != heading_for(offer) {
+        <p class="divider small-caps">{heading_for(offer)}</p>
+      }
+      <OfferRow list={list} at={at} offer={offer} shape={shape} held={held} on.point={on.point(value)}/>
+    }
+  </div>
+}
+
+fn heading_for(offer: Offer) -> Text {
+  match offer.prospect {
+    :fits(_) => ""
+    :within_reach(_) => "Within reach"
+    :blocked(_) => "Blocked, for now"
+  }
+}
+
+view OfferRow(list: combobox.choices<Offer>, at: Int, offer: Offer, shape: Shape, held: Text?, on.point: Text) {
+  <div
+    id={list.option_id(at)}
+    class="offer"
+    class.blocked={not offer.fits()}
+    class.held={held == offer.change.word}
+    role="option"
+    aria-selected={list.active == at}
+    on.pointermove={if not event.touch { on.point(offer.change.word) }}
+    on.click={list.pick(at)}
+  >
+    <b>{offer.change.word}</b>
+    <Tags word={offer.change.word}/>
+    <small>{side_effects(offer, shape)}</small>
+  </div>
+}
+
+fn side_effects(offer: Offer, shape: Shape) -> Text {
+  match offer.prospect {
+    :fits(knock_ons) => knock_ons.map(other => "{other.was} → {other.now.word}").join(", ")
+    :within_reach(spoiled) => "alter {series(spoiled.map(slot => shape.name_of(slot)))}"
+    :blocked(:unlisted(entries)) => "makes {entries.map(entry => entry.word).join(", ")}"
+    :blocked(:repeated(word)) => "repeats {word}"
+    :blocked(_) => ""
+  }
+}
