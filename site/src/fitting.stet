@@ -25,9 +25,13 @@ pub fn Crossings.of(grid: Grid, slot: Slot) -> Crossings {
 }
 
 fn letters_that_suit(word: Str, at: Int) -> List<u8> {
-  "ABCDEFGHIJKLMNOPQRSTUVWXYZ".bytes.filter(letter => {
-    lexicon.is_listed("{word[..at]}{Char(letter)}{word[at + 1..]}")
-  })
+  "ABCDEFGHIJKLMNOPQRSTUVWXYZ".bytes.filter(
+    letter => lexicon.is_listed(with_letter(word, at, letter))
+  )
+}
+
+pub fn with_letter(word: Str, at: Int, letter: u8) -> Text {
+  "{word[..at]}{Char(letter)}{word[at + 1..]}"
 }
 
 // How many of the crossing words would be spoiled by this word.

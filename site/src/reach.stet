@@ -1,4 +1,5 @@
 // Finds the blocked words that could be written after one change to each crossing that they spoil.
+import ./fitting { Crossings, with_letter }
 import ./grid { Entry, Grid }
 import ./lexicon { is_listed, words_of_length }
 import ./shape { Slot }
@@ -26,18 +27,14 @@ pub fn words_within_reach(grid: Grid, slot: Slot) -> List<Reach> {
 
 // The crossings that wouldn't be listed words if `entry` were written.
 pub fn spoiled_by(grid: Grid, entry: Entry) -> List<Slot> {
-  slot = entry.slot
   grid.entries
-    .filter(
-      other => other.slot.crosses(slot)
-        and not takes(other.word, other.slot.steps_to(slot), entry.word[slot.steps_to(other.slot)])
-    )
+    .filter(other => other.slot.crosses(entry.slot) and not is_listed(crossed(other, entry)))
     .map(other => other.slot)
 }
 
-// Whether a word would still be listed with this letter in place of the one at `at`.
-fn takes(word: Str, at: Int, letter: u8) -> Bool {
-  is_listed("{word[..at]}{Char(letter)}{word[at + 1..]}")
+// How `under` would read if `over` were written across it.
+fn crossed(under: Entry, over: Entry) -> Text {
+  with_letter(under.word, under.slot.steps_to(over.slot), over.word[over.slot.steps_to(under.slot)])
 }
 
 // Those of `words` that would fit `slot`, or be there, after one change to each crossing in turn.
@@ -47,19 +44,21 @@ pub fn reachable(grid: Grid, slot: Slot, words: [Text], crossings: [Slot]) -> Se
 
   // A word that a later crossing could never take would otherwise be tried after every change to
   // the earlier ones.
-  var pending = words.list()
-  for later in crossings[1..] {
-    pending = suited(pending, slot, later, candidates(grid, later, crossings))
-  }
+  var pending = words.list(), found = Set<Text>()
+  for later in crossings[1..] { pending = hopeful(grid, slot, pending, later, crossings) }
 
-  var found = Set<Text>()
-  if pending.is_empty() { return found }
-  for word in candidates(grid, next, [next]) {
-    helped = suited(pending, slot, next, [word])
-    if helped.is_empty() { continue }
+  (steps, at, across) = (slot.steps_to(next), next.steps_to(slot), Crossings.of(grid, next))
+  var wanted = letters_at(pending, steps)
+  for word in words_of_length(next.length) {
+    if pending.is_empty() { break }
+    if across.spoiled_by(word) > 0 { continue }
+    taken = wanted.filter(letter => is_listed(with_letter(word, at, letter)))
+    if taken.is_empty() { continue }
     after = grid.with_entry(Entry { slot: next, word }) catch _ { continue }
+    helped = pending.filter(other => taken.has(other[steps]))
     for reached in reachable(after, slot, helped, crossings[1..]) { found.add(reached) }
     pending.retain(other => not found.has(other))
+    wanted = letters_at(pending, steps)
   }
 
   found
@@ -71,15 +70,41 @@ fn is_clear(grid: Grid, entry: Entry) -> Bool {
   true
 }
 
-// Those of the `words` for `slot` that wouldn't spoil `crossing`, if it held the right `choice`.
-fn suited(words: [Text], slot: Slot, crossing: Slot, choices: [Text]) -> List<Text> {
-  (steps, at) = (slot.steps_to(crossing), crossing.steps_to(slot))
-  var letters = letters_at(words, steps)
-  letters.retain(letter => choices.any(choice => takes(choice, at, letter)))
-  words.filter(word => letters.has(word[steps]))
+// Those of the `words` for `slot` that `later` might take, however the `crossings` were changed.
+fn hopeful(grid: Grid, slot: Slot, words: [Text], later: Slot, crossings: [Slot]) -> List<Text> {
+  (steps, at) = (slot.steps_to(later), later.steps_to(slot))
+  choices = candidates(grid, later, crossings)
+  others = crossings.filter(other => other != later) + [slot]
+  settled = grid.entries.filter(entry => entry.slot != later and is_apart(entry.slot, others))
+  taken = letters_at(words, steps).filter(letter => {
+    choices.any(
+      choice => could_end(Entry { slot: later, word: with_letter(choice, at, letter) }, settled)
+    )
+  })
+
+  words.filter(word => taken.has(word[steps]))
 }
 
-fn letters_at(words: [Text], at: Int) -> Set<u8> { Set.of(words.map(word => word[at])) }
+fn is_apart(slot: Slot, others: [Slot]) -> Bool {
+  others.all(other => other != slot and not other.crosses(slot))
+}
+
+// Whether `ending` is listed, and repeats none of the `settled` words, which only it can alter.
+fn could_end(ending: Entry, settled: [Entry]) -> Bool {
+  is_listed(ending.word) and settled.all(entry => {
+    ending.word != if entry.slot.crosses(ending.slot) { crossed(entry, ending) } else { entry.word }
+  })
+}
+
+// Each letter that any of the words has there, once.
+fn letters_at(words: [Text], at: Int) -> List<u8> {
+  var letters = List<u8>()
+  for word in words {
+    if not letters.has(word[at]) { letters.push(word[at]) }
+  }
+
+  letters
+}
 
 // These include every word that `slot` could hold, if only the `loose` slots were changed.
 pub fn candidates(grid: Grid, slot: Slot, loose: [Slot]) -> List<Text> {

@@ -80,3 +80,12 @@ test "the words within reach are those that trying every change finds" {
     }
   }
 }
+
+test "a word is out of reach if its last crossing could only end as a repeat" {
+  // WHIP can become WASH, but that turns RASP into RASH, and TRAWLER would then make a second one.
+  grid = Part.appendix(2808).open().puzzle.start()
+  aim = entry_in(grid, "4 Across", "TRAWLER")
+  spoiled = spoiled_by(grid, aim)
+  expect spoiled.size == 4 and hopeful(grid, aim.slot, [aim.word], spoiled[3], spoiled).is_empty()
+  expect not plainly_reaches(grid, aim, spoiled)
+}
