@@ -1,4 +1,5 @@
 // The desk, where the book lies open beside the crossword that it's about.
+import ./aim { Aim }
 import ./board { Evidence }
 import ./book_page { BookPage }
 import ./chapters { Chapter }
@@ -9,6 +10,7 @@ import ./hints { hint_for }
 import ./ledger { Ledger }
 import ./offers { Offer }
 import ./portrait { Historian }
+import ./puzzle { agrees }
 import ./remarks
 import ./shape { Slot }
 import ./stationery { Stationery }
@@ -28,6 +30,7 @@ pub view Desk(
   var hovered: Int? = none
   var selected: Slot? = none
   var pencilled: Offer? = none
+  var aimed: Aim? = none
 
   // A hint is about one position, so these are the changes that had been made when it was asked
   // for.
@@ -35,6 +38,7 @@ pub view Desk(
   var is_pressing = false
 
   live grid = trail.latest()
+  live aim = if @aimed?.grid.entries == @grid.entries { @aimed } else { none }
   live evidence = (if @hovered is none { @pinned } else { @hovered }).map(at => {
     statement = chapter.puzzle.book[at]
     Evidence { finding: statement.check(@grid), region: statement.region() }
@@ -58,6 +62,13 @@ pub view Desk(
     restart on @pinned
 
     if @pinned is not none { Window.scroll_into_view("puzzle") }
+  }
+
+  // Any other change to the grid ends the aim for good, even if that change is then undone.
+  task drop_aim {
+    restart on @aim
+
+    @aimed = @aim
   }
 
   fn ask() {
@@ -84,7 +95,7 @@ pub view Desk(
   }
 
   fn select(slot: Slot) {
-    if @selected != slot { @pencilled = none }
+    if @selected != slot { (@pencilled, @aimed) = (none, none) }
     @selected = slot
     Window.scroll_into_view("puzzle")
 
@@ -92,13 +103,26 @@ pub view Desk(
     if not Window.matches_media("(pointer: coarse)") { Window.focus("letters") }
   }
 
+  fn follow(take next: Aim) {
+    select(next.slot())
+    @aimed = next
+  }
+
   fn put_card_away() {
     if @selected is some(slot) { Window.focus(clue_id(slot)) }
-    (@selected, @pencilled) = (none, none)
+    (@selected, @pencilled, @aimed) = (none, none, none)
   }
 
   fn write(change: Entry) {
+    stepped = @aim?.after(change)
     on.write(change)
+    if stepped is some(next)
+        and not next.is_there()
+        and not agrees(chapter.puzzle.book, next.grid) {
+      follow(next)
+      return
+    }
+
     put_card_away()
     Window.scroll_into_view("book")
   }
@@ -129,11 +153,14 @@ pub view Desk(
           key={slot}
           grid={@grid}
           slot={slot}
+          aim={@aim}
           pencilled={@pencilled}
           would_win={@forecast?.wins == true}
           on.pencil={pencil(value)}
           on.tap={tap(value)}
           on.write={write(value)}
+          on.aim={follow(value)}
+          on.undo={on.undo()}
           on.close={put_card_away()}
         />
       } else {

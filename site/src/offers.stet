@@ -54,6 +54,11 @@ pub fn offers_for(grid: Grid, slot: Slot, search: Search, in_reach: [Reach]) -> 
   fitting + hopeful + offers.filter(offer => not offer.fits()).first_items(max_blocked)
 }
 
+// While making room, only the `steps` toward the aim are offered.
+pub fn offers_among(grid: Grid, steps: [Entry], search: Search) -> List<Offer> {
+  steps.filter(step => search.matches(step.word)).map(step => offer_of(grid, step))
+}
+
 fn Search.matches(self, word: Str) -> Bool {
   word.contains(@word()) and if @tag is some(tag) { lexicon.has_tag(word, tag) } else { true }
 }

@@ -19,11 +19,15 @@ b { font: 700 1em "Courier New", "Liberation Mono", monospace; letter-spacing: 0
 .search { display: grid; grid-template-columns: 1fr 1fr; gap: 0.4rem; padding: 0.6rem 0.9rem 0.3rem }
 .search > * { width: 100%; min-width: 0; font-size: 1rem }
 
-.summary, .objection { margin: 0; padding: 0 0.9rem 0.3rem; font-size: 0.88rem }
+p { margin: 0; font-size: 0.88rem }
+.aim { padding: 0.35rem 0.9rem 0; color: var(--blue-ink) }
+
+.refusal, .summary { display: flex; flex: none; align-items: center; gap: 0.5rem; padding: 0 0.9rem 0.3rem }
+:is(.refusal, .summary) button { flex: none; height: 1.9rem; min-height: 0 }
+.objection { flex: 1; line-height: 1.25; color: var(--red-ink) }
+
 /* It has the height of its button even without one, so that a second tap finds the same word. */
-.summary { display: flex; flex: none; min-height: 2.2rem; align-items: center; gap: 0.5rem; font-style: italic }
-.summary p { margin: 0 }
-.summary button { height: 1.9rem; min-height: 0; font-style: normal }
+.summary { min-height: 2.25rem }
+.summary p { font-style: italic; line-height: 1.1 }
 .tally { flex: 1; color: var(--faded-ink) }
 .winner { font-weight: 700; color: var(--pencil) }
-.objection { color: var(--red-ink) }

@@ -1,24 +1,30 @@
 // The index card on which the player looks for a word to put in the chosen slot.
 import icons { Icon }
 import widgets/combobox
+import widgets/shortcuts
+import ./aim { Aim }
 import ./grid { Entry, Grid }
 import ./lexicon { Tag }
 import ./offer_list { OfferList }
-import ./offers { Offer, Search, offers_for }
+import ./offers { Offer, Search, offers_among, offers_for }
 import ./reach { words_within_reach }
 import ./shape { Slot }
 import ./wording
 
 // `on.pencil` hears which word the player is considering, and `on.write` the one that's chosen.
 // `on.tap` hears of a word that a finger has pencilled. `pencilled` is what the desk shows.
+// `aim` is the word that room is being made for, and `on.aim` hears of a new one.
 pub view WordCard(
   grid: Grid,
   slot: Slot,
+  aim: Aim?,
   pencilled: Offer?,
   would_win: Bool,
   on.pencil: Offer?,
   on.tap: Offer,
   on.write: Entry,
+  on.aim: Aim,
+  on.undo,
   on.close,
 ) {
   var letters = ""
@@ -28,17 +34,25 @@ pub view WordCard(
   var tried: Text? = none
   var pointed: Text? = none
 
-  // A finger can't rest on a word, so the one that it taps is held in pencil.
-  var held: Text? = none
+  // A finger can't rest on a word, so the one that it taps is held in pencil. So is an aim, once
+  // there's room for it.
+  var held: Text? = if aim?.entry.slot == slot { aim?.entry.word } else { none }
   var is_touching = false
+  var was_led_here = aim is not none
 
   // The list's first word is always active, but that doesn't count until the keys have been used,
   // or while the focus is outside the field.
   var is_browsing = false
 
   live search = Search { letters: @letters, tag: @tag }
-  live in_reach = words_within_reach(grid, slot)
-  live offers = offers_for(grid, slot, @search, @in_reach)
+  live steps = if aim is some(goal) and goal.entry.slot != slot { some(goal.steps()) } else { none }
+  live in_reach = if @steps is none { words_within_reach(grid, slot) } else { [] }
+  live offers = if @steps is some(steps) {
+    offers_among(grid, steps, @search)
+  } else {
+    offers_for(grid, slot, @search, @in_reach)
+  }
+
   live list = combobox.choices(@offers, mode: :always_open, on.pick: pick(value))
   live active = if @is_browsing and @list.active is some(at) { @offers.get(at) } else { none }
   live considered = if @pointed is none and @active is not none {
@@ -54,6 +68,17 @@ pub view WordCard(
     objection_to(grid, Entry { slot, word })
   } else {
     none
+  }
+
+  live possible_aim = if @tried is some(word) { Aim.of(grid, Entry { slot, word }) } else { none }
+
+  task show_aim {
+    restart on aim
+
+    if aim is none { @held = none }
+    if @offers.find_where(offer => @held == offer.change.word) is some(at) {
+      Window.scroll_into_view(@list.option_id(at))
+    }
   }
 
   task show_pencilled {
@@ -91,12 +116,19 @@ pub view WordCard(
   fn turn_to_field() { (@pointed, @is_browsing) = (none, not @letters.is_blank()) }
 
   fn press_key(key: KeyEvent) {
+    // A step leaves the focus in the next card's field, which would keep Ctrl+Z for itself.
+    if @was_led_here and @letters.is_empty() and shortcuts.keys_of(key) == "mod+z" {
+      key.prevent_default()
+      if not key.repeat { on.undo() }
+    }
+
     if key.key is not "ArrowDown" | "ArrowUp" | "Enter" { return }
     key.prevent_default()
     if key.key == "Enter" {
       if @is_browsing {
         try_word(@considered?.change.word else @search.word())
-      } else {
+      } else if not key.repeat {
+        // The Enter that wrote the last step may still be down.
         write_held()
       }
 
@@ -120,6 +152,11 @@ pub view WordCard(
         <Icon name={icons.x}/>
       </button>
     </header>
+    if @steps is not none and aim is some(goal) {
+      <p class="aim">
+        "Making room for " <b>{goal.entry.word}</b> " at {grid.shape.name_of(goal.entry.slot)}."
+      </p>
+    }
     <div class="search">
       <input
         id="letters"
@@ -146,9 +183,18 @@ pub view WordCard(
         for subject in lexicon.subjects { <option value={subject.name}>{subject.plural}</option> }
       </select>
     </div>
-    if @objection is some(text) { <p class="objection" role="alert">{text}</p> }
+    if @objection is some(text) {
+      <div class="refusal">
+        <p class="objection" role="alert">{text}</p>
+        if @possible_aim is some(goal) {
+          <button class="small primary" on.click={on.aim(goal)}>"Make room"</button>
+        }
+      </div>
+    }
     <div class="summary">
-      <p class="tally">{tally(@offers, @search)}</p>
+      <p class="tally">
+        if @steps is none { {tally(@offers, @search)} } else { {tally_of_steps(@offers.size)} }
+      </p>
       <p class="winner" role="status">
         if would_win { "This would win." }
       </p>
@@ -186,5 +232,13 @@ fn tally(offers: [Offer], search: Search) -> Text {
     0 => "None of these fits, or is within reach."
     1 => "1 word fits."
     count => "{count} words fit."
+  }
+}
+
+fn tally_of_steps(count: Int) -> Text {
+  match count {
+    0 => "No word that makes room matches."
+    1 => "1 word makes room."
+    else => "{count} words make room."
   }
 }
