@@ -108,3 +108,9 @@ test "the keys undo a change and open the leaves, but not while a word is being 
   tab.press("c")
   expect tab.texts(css("dialog h2")) == ["Contents"]
 }
+
+test "How to play explains the forecast and making room" {
+  tab = open_tab("/")
+  tab.click("How to play")
+  expect tab.texts(css("dialog ul b")) == ["The forecast.", "Making room."]
+}

@@ -28,6 +28,17 @@ pub view Preface(on.close) {
         <b>"Make every claim true at once."</b>" Each change costs a footnote, unless you undo it."
       </li>
     </ol>
+    <h3 class="small-caps">"Work it out in pencil"</h3>
+    <ul>
+      <li>
+        <b>"The forecast."</b>
+        " Point at a word on the card, or reach it with the keys, and the book shows in pencil what each claim would become. On a touch screen, tap a word to pencil it, and tap it again or press Write to write it."
+      </li>
+      <li>
+        <b>"Making room."</b>
+        " A word is within reach if one change to each crossing that it spoils would let it in. Choose it and press Make room, and the card takes you through them. Each step is a change, with its own footnote. Put the card away to give up."
+      </li>
+    </ul>
     <h3 class="small-caps">"The fine print"</h3>
     <ul>
       <li>
@@ -35,7 +46,7 @@ pub view Preface(on.close) {
       </li>
       <li>"A letter where two words cross is counted once. Y is not a vowel."</li>
       <li>"A word is whatever its tags say, and nothing else."</li>
-      <li>"Search by letters or by subject to see the blocked words, and what blocks them."</li>
+      <li>"Search by letters or by subject to see the other blocked words, and what blocks them."</li>
     </ul>
     <div class="wide-only"><shortcuts.Sheet commands={commands}/></div>
     <footer><button class="primary" on.click={on.close()}>"Very good"</button></footer>
