@@ -80,13 +80,13 @@ li:has(.room) + li { border-top: 1px solid #29231c22 }
 
 /* The card lies over the bottom of the window, as desk.css has it. */
 @media (max-width: 62rem) {
-  ol { scroll-margin-bottom: 44dvh }
+  ol, li { scroll-margin-bottom: 44dvh }
   .claim:has(.room) .sentence { font-size: 0.95rem; line-height: 1.15 }
   .claim:has(.room) :is(.remark, .room) { font-size: 0.85rem; line-height: 1.15 }
 }
 
 @media (34rem <= width <= 62rem) and (height <= 34rem) {
-  ol { scroll-margin-bottom: 0 }
+  ol, li { scroll-margin-bottom: 0 }
 }
 
 @media (max-width: 42rem) {

@@ -92,6 +92,11 @@ pub view Desk(
   fn tap(offer: Offer) {
     pencil(copy offer)
     Window.scroll_into_view(if offer.fits() { "claims" } else { "puzzle" })
+
+    // A small phone can't show every claim at once.
+    if @forecast?.rulings.find_where(ruling => ruling is not none) is some(at) {
+      Window.scroll_into_view("claim-{at}")
+    }
   }
 
   fn select(slot: Slot) {

@@ -62,13 +62,14 @@ test "a blocked word that's tapped is pencilled and refused, and has no Write" {
   expect tab.count(css(".spoiled")) == 1 and not tab.is_visible("Write")
 }
 
-test "on any phone, each claim of the longest book can be scrolled clear of the open card" {
+test "on any phone a tap shows the first forecast, and the rest can be scrolled clear of the card" {
   set_time_limit(120s)
   (width, height) = each((320, 568), (568, 320), (390, 844), (844, 390))
   tab = open_phone("/?part=chapter-8", width: width, height: height)
   tab.tap("4 Across, SPA")
   tab.tap(row("IMP"))
   wait(1s)
+  expect is_readable(tab, tab.bounding_box(css("#claim-0")), height)
   shown = forecasts(tab)
   var read = Set<Int>()
   for _ in 0..6 {
@@ -76,7 +77,7 @@ test "on any phone, each claim of the longest book can be scrolled clear of the 
       if is_readable(tab, claim, height) { read.add(at) }
     }
 
-    tab.scroll_by(css("html"), 0.0, -100.0)
+    tab.scroll_by(css("html"), 0.0, 100.0)
     wait(1s)
   }
 

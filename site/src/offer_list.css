@@ -23,3 +23,7 @@ b { font: 700 0.95rem "Courier New", "Liberation Mono", monospace; letter-spacin
 .blocked small { color: var(--red-ink) }
 
 .divider { margin: 0; padding: 0.35rem 0.9rem; font-size: 0.68rem; color: var(--red-ink); background: #ad23180f }
+
+@media (pointer: coarse) {
+  .offer { min-height: 44px }
+}
