@@ -29,7 +29,11 @@ pub view BookPage(
     <p class="opening">{chapter.opening}</p>
     <ol id="claims">
       for i, statement in chapter.puzzle.book key i {
-        <li id="claim-{i}" on.pointerenter={if not event.touch { @hovered = i }} on.pointerleave={@hovered = none}>
+        <li
+          id="claim-{i}"
+          on.pointerenter={if not event.touch { @hovered = i }}
+          on.pointerleave={@hovered = none}
+        >
           <PrintedClaim
             statement={statement}
             grid={grid}

@@ -1,5 +1,5 @@
 // Finds the words that fit a slot. This only proposes them, and `Grid.with_entry` decides.
-import ./grid { Entry, Grid }
+import ./grid { Entry, Grid, is_change, is_legal }
 import ./lexicon
 import ./shape { Slot }
 
@@ -12,38 +12,121 @@ data Crossing { steps: Int, letters: List<u8> }
 pub type Crossings { all: List<Crossing> }
 
 pub fn Crossings.of(grid: Grid, slot: Slot) -> Crossings {
+  // No legal change is ruled out.
+  claim every change: Entry {
+    if change.slot == slot and is_legal(grid, change) { result.admits(change.word) }
+  }
+
   var all = List<Crossing>()
   for other in grid.entries {
-    if not other.slot.crosses(slot) { continue }
-    for at, square in other.slot.squares() {
-      steps = slot.squares().find(square) else continue
-      all.push(Crossing { steps, letters: letters_that_suit(other.word, at) })
+    invariant every change: Entry {
+      if change.slot == slot and is_legal(grid, change) {
+        every kept in all { kept.admits(change.word) }
+      }
     }
+
+    if not other.slot.crosses(slot) { continue }
+    letters = letters_that_suit(other.word, other.slot.steps_to(slot))
+    crossing = Crossing { steps: slot.steps_to(other.slot), letters }
+    prove every change: Entry {
+      if change.slot == slot and is_legal(grid, change) { crossing.admits(change.word) }
+    } by {
+      prove every after: Grid {
+        if is_change(grid, change, after) { crossing.admits(change.word) }
+      } by {
+        alters_crossing(grid, change, after, other.slot)
+      }
+    }
+
+    all.push(crossing)
   }
 
   Crossings { all }
 }
 
 fn letters_that_suit(word: Str, at: Int) -> List<u8> {
-  "ABCDEFGHIJKLMNOPQRSTUVWXYZ".bytes.filter(
-    letter => lexicon.is_listed(with_letter(word, at, letter))
-  )
+  require 0 <= at < word.size
+  claim every other: Text {
+    if lexicon.is_listed(other) and differs_only_at(word, other, at) { result.has(other[at]) }
+  }
+
+  var letters = List<u8>()
+  for letter in u8('A')..u8('Z') + 1 {
+    invariant every other: Text {
+      if lexicon.is_listed(other) and differs_only_at(word, other, at) and other[at] < letter {
+        letters.has(other[at])
+      }
+    }
+
+    changed = with_letter(word, at, letter)
+    prove every other: Text {
+      if differs_only_at(word, other, at) and other[at] == letter { other == changed }
+    }
+
+    if lexicon.is_listed(changed) { letters.push(letter) }
+  }
+
+  letters
+}
+
+pub spec fn differs_only_at(word: Str, other: Str, at: Int) -> Bool {
+  other.size == word.size
+    and every steps in 0..word.size { steps == at or other[steps] == word[steps] }
 }
 
 pub fn with_letter(word: Str, at: Int, letter: u8) -> Text {
+  require 0 <= at < word.size and letter < 128
+  claim differs_only_at(word, result, at) and result[at] == letter
+
   "{word[..at]}{Char(letter)}{word[at + 1..]}"
+}
+
+spec fn Crossing.admits(self, word: Str) -> Bool {
+  word.get(@steps) is some(letter) and @letters.has(letter)
+}
+
+pub spec fn Crossings.admits(self, word: Str) -> Bool {
+  every crossing in @all { crossing.admits(word) }
+}
+
+// A change puts its letter in each word that it crosses, and leaves the rest of that word alone.
+pub proof fn alters_crossing(before: Grid, change: Entry, after: Grid, slot: Slot) {
+  require is_change(before, change, after)
+  require before.shape.slots.has(slot) and slot.crosses(change.slot)
+
+  spec at = slot.steps_to(change.slot)
+  claim differs_only_at(before.word_at(slot), after.word_at(slot), at)
+  claim change.word.get(change.slot.steps_to(slot)) == after.word_at(slot)[at]
+  claim lexicon.is_listed(after.word_at(slot))
 }
 
 // How many of the crossing words would be spoiled by this word.
 pub fn Crossings.spoiled_by(self, word: Str) -> Int {
+  claim (result == 0) == @admits(word)
+
   @all.count(crossing => not crossing.letters.has(word[crossing.steps]))
 }
 
 // Every legal change in one slot, in alphabetical order.
 pub fn moves_in(grid: Grid, slot: Slot) -> List<Move> {
+  claim every move in result {
+    move.change.slot == slot and is_change(grid, move.change, move.after)
+  }
+
+  claim every change: Entry {
+    if change.slot == slot and is_legal(grid, change) { result.any(move => move.change == change) }
+  }
+
   crossings = Crossings.of(grid, slot)
   var moves = List<Move>()
-  for word in lexicon.words_of_length(slot.length) {
+  words = lexicon.words_of_length(slot.length)
+  for at, word in words {
+    invariant every done in words[..at] {
+      if is_legal(grid, Entry { slot, word: done }) {
+        moves.any(move => move.change == Entry { slot, word: done })
+      }
+    }
+
     if crossings.spoiled_by(word) > 0 { continue }
     change = Entry { slot, word }
     after = grid.with_entry(change) catch _ { continue }

@@ -1,6 +1,6 @@
 // What the book would say if a word were written.
 import ./fitting { moves_in }
-import ./grid { Entry, Grid, is_change }
+import ./grid { Entry, Grid, is_change, is_legal }
 import ./puzzle { agrees }
 import ./shape { Slot }
 import ./statement { Statement }
@@ -22,7 +22,7 @@ pub fn ruling_on(statement: Statement, grid: Grid) -> Ruling {
 
 // A word that's blocked has no forecast.
 pub fn Forecast.of(book: [Statement], grid: Grid, change: Entry) -> Forecast? {
-  claim (result is not none) == any after: Grid { is_change(grid, change, after) }
+  claim (result is not none) == is_legal(grid, change)
 
   // The pencil never lies.
   claim if result is some(forecast) {

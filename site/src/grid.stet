@@ -191,6 +191,10 @@ pub spec fn is_change(before: Grid, entry: Entry, after: Grid) -> Bool {
     and agree_outside(entry.slot, before.letters, after.letters)
 }
 
+pub spec fn is_legal(grid: Grid, entry: Entry) -> Bool {
+  any after: Grid { is_change(grid, entry, after) }
+}
+
 // However a grid was arrived at, nobody can read an unlisted word in it, across or down.
 pub proof fn only_listed_words(grid: Grid, slot: Slot) {
   require is_run(grid.shape.open_squares, slot)

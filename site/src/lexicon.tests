@@ -13,7 +13,7 @@ test "only the words in the list are listed" {
 }
 
 test "every word is in capitals, has a length that the grids use, and has each tag once" {
-  for word, _ in tags_by_word {
+  for word, _ in listed.tags_by_word {
     expect word.size is 3 | 4 | 5 | 7
     expect word.bytes.all(letter => letter is 'A'..='Z')
     expect Set.of(tags_of(word)).size == tags_of(word).size
@@ -21,7 +21,7 @@ test "every word is in capitals, has a length that the grids use, and has each t
 }
 
 test "a word with a subject has none of the leftover tags" {
-  for word, _ in tags_by_word {
+  for word, _ in listed.tags_by_word {
     expect tags_of(word).size == 1 or tags_of(word).all(tag => subjects.has(tag))
   }
 }
@@ -30,5 +30,5 @@ test "the words of each length are all the listed ones, in order" {
   length = each(0..=7)
   words = words_of_length(length)
   expect words.is_sorted() and words.all(word => word.size == length and is_listed(word))
-  expect Set.of(words).size == tags_by_word.count((word, _) => word.size == length)
+  expect Set.of(words).size == listed.tags_by_word.count((word, _) => word.size == length)
 }

@@ -27,13 +27,27 @@ pub view OfferList(
     ...
   >
     for at, offer in offers if offer.fits() key offer.change.word {
-      <OfferRow list={list} at={at} offer={offer} shape={shape} held={held} on.point={on.point(value)}/>
+      <OfferRow
+        list={list}
+        at={at}
+        offer={offer}
+        shape={shape}
+        held={held}
+        on.point={on.point(value)}
+      />
     }
     for at, offer in offers if not offer.fits() key offer.change.word row_height 32 {
       if at == 0 or heading_for(offers[at - 1]) != heading_for(offer) {
         <p class="divider small-caps">{heading_for(offer)}</p>
       }
-      <OfferRow list={list} at={at} offer={offer} shape={shape} held={held} on.point={on.point(value)}/>
+      <OfferRow
+        list={list}
+        at={at}
+        offer={offer}
+        shape={shape}
+        held={held}
+        on.point={on.point(value)}
+      />
     }
   </div>
 }
@@ -46,7 +60,14 @@ fn heading_for(offer: Offer) -> Text {
   }
 }
 
-view OfferRow(list: combobox.choices<Offer>, at: Int, offer: Offer, shape: Shape, held: Text?, on.point: Text) {
+view OfferRow(
+  list: combobox.choices<Offer>,
+  at: Int,
+  offer: Offer,
+  shape: Shape,
+  held: Text?,
+  on.point: Text,
+) {
   <div
     id={list.option_id(at)}
     class="offer"

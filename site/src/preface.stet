@@ -46,7 +46,9 @@ pub view Preface(on.close) {
       </li>
       <li>"A letter where two words cross is counted once. Y is not a vowel."</li>
       <li>"A word is whatever its tags say, and nothing else."</li>
-      <li>"Search by letters or by subject to see the other blocked words, and what blocks them."</li>
+      <li>
+        "Search by letters or by subject to see the other blocked words, and what blocks them."
+      </li>
     </ul>
     <div class="wide-only"><shortcuts.Sheet commands={commands}/></div>
     <footer><button class="primary" on.click={on.close()}>"Very good"</button></footer>

@@ -60,6 +60,8 @@ pub fn Slot.crosses(self, other: Slot) -> Bool {
 
 // How far along this slot it meets one that crosses it.
 pub fn Slot.steps_to(self, other: Slot) -> Int {
+  claim if @crosses(other) { 0 <= result < @length and other.covers(@square(result)) }
+
   match @direction {
     :across => Int(other.column) - @column
     :down => Int(other.row) - @row
@@ -210,6 +212,20 @@ proof fn one_run_each_way(open_squares: [Square], one: Slot, other: Slot) {
 proof fn open_along(open_squares: [Square], slot: Slot, steps: Int) {
   require is_run(open_squares, slot) and 0 <= steps < slot.length
   claim open_squares.has(slot.square(steps))
+}
+
+// Slots share a square only where they cross.
+pub proof fn keep_apart(shape: Shape, one: Slot, other: Slot, square: Square) {
+  require shape.slots.has(one) and shape.slots.has(other)
+  require one.covers(square) and other.covers(square)
+  claim one == other or one.crosses(other)
+
+  if one.direction == other.direction {
+    spec ahead = other.row - one.row + other.column - one.column
+    if ahead > 0 { open_along(shape.open_squares, one, ahead - 1) }
+    if ahead < 0 { open_along(shape.open_squares, other, -ahead - 1) }
+    one_run_each_way(shape.open_squares, one, other)
+  }
 }
 
 // A name such as "3 Down".
