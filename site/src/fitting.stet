@@ -1,5 +1,5 @@
 // Finds the words that fit a slot. This only proposes them, and `Grid.with_entry` decides.
-import ./grid { Entry, Grid, is_change, is_legal }
+import ./grid { Entry, Grid, alters_only, is_change, is_legal }
 import ./lexicon
 import ./shape { Slot }
 
@@ -81,6 +81,11 @@ pub fn with_letter(word: Str, at: Int, letter: u8) -> Text {
   "{word[..at]}{Char(letter)}{word[at + 1..]}"
 }
 
+// How `under` would read if `over` were written across it.
+pub fn crossed(under: Entry, over: Entry) -> Text {
+  with_letter(under.word, under.slot.steps_to(over.slot), over.word[over.slot.steps_to(under.slot)])
+}
+
 spec fn Crossing.admits(self, word: Str) -> Bool {
   word.get(@steps) is some(letter) and @letters.has(letter)
 }
@@ -91,7 +96,7 @@ pub spec fn Crossings.admits(self, word: Str) -> Bool {
 
 // A change puts its letter in each word that it crosses, and leaves the rest of that word alone.
 pub proof fn alters_crossing(before: Grid, change: Entry, after: Grid, slot: Slot) {
-  require is_change(before, change, after)
+  require alters_only(before, after, [change.slot]) and after.word_at(change.slot) == change.word
   require before.shape.slots.has(slot) and slot.crosses(change.slot)
 
   spec at = slot.steps_to(change.slot)

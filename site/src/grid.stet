@@ -195,6 +195,13 @@ pub spec fn is_legal(grid: Grid, entry: Entry) -> Bool {
   any after: Grid { is_change(grid, entry, after) }
 }
 
+// Whether no square differs but those that these slots cover.
+pub spec fn alters_only(before: Grid, after: Grid, slots: [Slot]) -> Bool {
+  after.shape == before.shape and every square: Square {
+    slots.any(slot => slot.covers(square)) or after.letter_at(square) == before.letter_at(square)
+  }
+}
+
 // However a grid was arrived at, nobody can read an unlisted word in it, across or down.
 pub proof fn only_listed_words(grid: Grid, slot: Slot) {
   require is_run(grid.shape.open_squares, slot)

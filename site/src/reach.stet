@@ -1,131 +1,339 @@
 // Finds the blocked words that could be written after one change to each crossing that they spoil.
-import ./fitting { Crossings, with_letter }
-import ./grid { Entry, Grid }
+import ./fitting { Crossings, alters_crossing, crossed, differs_only_at, with_letter }
+import ./grid { Entry, Grid, alters_only, is_alike, is_change, is_legal, same_change }
 import ./lexicon { is_listed, words_of_length }
-import ./shape { Slot }
+import ./lookahead { Ending, has_ending, hopeful, is_ending, letters_at }
+import ./shape { Slot, keep_apart }
+
+// What it means to be within reach. The search below is proved to agree with it.
+pub spec fn is_within_reach(grid: Grid, aim: Entry) -> Bool {
+  is_listed(aim.word)
+    and aim.word.size == aim.slot.length
+    and not spoiled_slots(grid, aim).is_empty()
+    and can_reach(grid, aim, spoiled_slots(grid, aim))
+}
+
+// A shape's slots are in the order of their numbers.
+pub spec fn spoiled_slots(grid: Grid, aim: Entry) -> [Slot] {
+  grid.shape.slots.filter(slot => spoils(grid, aim, slot))
+}
+
+// Whether the word in `slot` wouldn't be listed with the letter that `aim` has there.
+pub spec fn spoils(grid: Grid, aim: Entry, slot: Slot) -> Bool {
+  at = slot.steps_to(aim.slot)
+  slot.crosses(aim.slot) and not any word: Text {
+    is_listed(word)
+      and differs_only_at(grid.word_at(slot), word, at)
+      and word.get(at) == aim.word.get(aim.slot.steps_to(slot))
+  }
+}
+
+// Whether `aim` would fit, or be there already, after one legal change to each crossing in turn.
+pub spec fn can_reach(grid: Grid, aim: Entry, crossings: [Slot]) -> Bool {
+  next = crossings.first() else return grid.word_at(aim.slot) == aim.word or is_legal(grid, aim)
+  any after: Grid {
+    is_change(grid, Entry { slot: next, word: after.word_at(next) }, after)
+      and can_reach(after, aim, crossings[1..])
+  }
+}
+
+// Whether these are slots of the grid that cross `slot`, with none of them twice.
+pub spec fn are_crossings(grid: Grid, slot: Slot, crossings: [Slot]) -> Bool {
+  grid.shape.slots.has(slot) and every later in 0..crossings.size {
+    grid.shape.slots.has(crossings[later])
+      and crossings[later].crosses(slot)
+      and every earlier in 0..later { crossings[earlier] != crossings[later] }
+  }
+}
 
 // A word that's within reach, and the crossings to alter for it, in the order of their numbers.
 pub data Reach { word: Text, spoiled: List<Slot> }
 
 // Those that spoil fewest come first, and then they go by the alphabet.
 pub fn words_within_reach(grid: Grid, slot: Slot) -> List<Reach> {
-  all = words_of_length(slot.length)
-    .map(word => Reach { word, spoiled: spoiled_by(grid, Entry { slot, word }) })
+  require grid.shape.slots.has(slot)
+  claim every reach in result { reach.is_right(grid, slot) }
 
-  // Words that spoil the same crossings share one search.
-  var found = Set<Text>()
-  for spoiled in Set.of(all.map(reach => reach.spoiled)) {
-    if spoiled.is_empty() { continue }
-    words = all.filter(reach => reach.spoiled == spoiled).map(reach => reach.word)
-    for word in reachable(grid, slot, words, spoiled) { found.add(word) }
+  // No word that's within reach is left out.
+  claim every word: Text {
+    if is_within_reach(grid, Entry { slot, word }) { result.any(reach => reach.word == word) }
   }
 
-  all
-    .filter(reach => found.has(reach.word))
-    .sorted_by(reach => (reach.spoiled.size, reach.word[..]))
+  // Words that spoil the same crossings share one search.
+  var groups = Map<List<Slot>, List<Text>>()
+  words = words_of_length(slot.length)
+  for at, word in words {
+    invariant every spoiled, alike in groups {
+      are_crossings(grid, slot, spoiled) and every one in alike {
+        words.has(one) and spoiled == spoiled_slots(grid, Entry { slot, word: one })
+      }
+    }
+
+    invariant every done in words[..at] {
+      any _, alike in groups { alike.has(done) }
+    }
+
+    groups.get_or_insert(spoiled_by(grid, Entry { slot, word }), []).push(word)
+  }
+
+  var found = List<Reach>()
+  for spoiled, alike in groups {
+    invariant every reach in found { reach.is_right(grid, slot) }
+    invariant every key, done in groups {
+      _rest.has(key) or every word in done {
+        if is_within_reach(grid, Entry { slot, word }) { found.has(Reach { word, spoiled: key }) }
+      }
+    }
+
+    if spoiled.is_empty() { continue }
+    reached = reachable(grid, slot, alike, spoiled)
+    found += alike.filter(word => reached.has(word)).map(word => Reach { word, spoiled })
+  }
+
+  found.sort_by(reach => (reach.spoiled.size, reach.word[..]))
+  found
 }
 
-// The crossings that wouldn't be listed words if `entry` were written.
-pub fn spoiled_by(grid: Grid, entry: Entry) -> List<Slot> {
-  grid.entries
-    .filter(other => other.slot.crosses(entry.slot) and not is_listed(crossed(other, entry)))
-    .map(other => other.slot)
+spec fn Reach.is_right(self, grid: Grid, slot: Slot) -> Bool {
+  is_within_reach(grid, Entry { slot, word: @word })
+    and @spoiled == spoiled_slots(grid, Entry { slot, word: @word })
 }
 
-// How `under` would read if `over` were written across it.
-fn crossed(under: Entry, over: Entry) -> Text {
-  with_letter(under.word, under.slot.steps_to(over.slot), over.word[over.slot.steps_to(under.slot)])
+pub fn spoiled_by(grid: Grid, aim: Entry) -> List<Slot> {
+  require grid.shape.slots.has(aim.slot) and aim.word.size == aim.slot.length
+  claim result == spoiled_slots(grid, aim)
+  claim are_crossings(grid, aim.slot, result)
+
+  var spoiled = List<Slot>()
+  for at, other in grid.entries {
+    invariant spoiled == grid.shape.slots[..at].filter(slot => spoils(grid, aim, slot))
+
+    if is_spoiled(grid, aim, other) { spoiled.push(other.slot) }
+  }
+
+  spoiled
+}
+
+fn is_spoiled(grid: Grid, aim: Entry, other: Entry) -> Bool {
+  proved require grid.entries.has(other) and aim.word.size == aim.slot.length
+  claim result == spoils(grid, aim, other.slot)
+
+  other.slot.crosses(aim.slot) and not is_listed(crossed(other, aim))
 }
 
 // Those of `words` that would fit `slot`, or be there, after one change to each crossing in turn.
 pub fn reachable(grid: Grid, slot: Slot, words: [Text], crossings: [Slot]) -> Set<Text> {
+  proved require are_crossings(grid, slot, crossings)
+  claim every word: Text {
+    result.has(word) == (words.has(word) and can_reach(grid, Entry { slot, word }, crossings))
+  }
+
   next =
     crossings.first() else return Set.of(words.filter(word => is_clear(grid, Entry { slot, word })))
 
   // A word that a later crossing could never take would otherwise be tried after every change to
   // the earlier ones.
   var pending = words.list(), found = Set<Text>()
-  for later in crossings[1..] { pending = hopeful(grid, slot, pending, later, crossings) }
+  prove every word in words {
+    if can_reach(grid, Entry { slot, word }, crossings) {
+      has_ending(grid, Entry { slot, word }, crossings)
+    }
+  } by {
+    reaches_ending(grid, Entry { slot, word }, crossings)
+  }
 
-  (steps, at, across) = (slot.steps_to(next), next.steps_to(slot), Crossings.of(grid, next))
+  for later in crossings[1..] {
+    invariant every word in pending { words.has(word) }
+    invariant every word in words {
+      if can_reach(grid, Entry { slot, word }, crossings) { pending.has(word) }
+    }
+
+    pending = hopeful(grid, slot, pending, later, crossings)
+  }
+
+  (steps, across, choices) =
+    (slot.steps_to(next), Crossings.of(grid, next), words_of_length(next.length))
   var wanted = letters_at(pending, steps)
-  for word in words_of_length(next.length) {
+  for at, choice in choices {
+    invariant every word in pending {
+      words.has(word) and 0 <= steps < word.size and wanted.has(word[steps])
+    }
+
+    invariant every word in found {
+      words.has(word) and can_reach(grid, Entry { slot, word }, crossings)
+    }
+
+    invariant every word in words {
+      if can_reach(grid, Entry { slot, word }, crossings) { pending.has(word) or found.has(word) }
+    }
+
+    invariant every word in pending {
+      every tried in choices[..at] { not is_step(grid, Entry { slot, word }, crossings, tried) }
+    }
+
     if pending.is_empty() { break }
-    if across.spoiled_by(word) > 0 { continue }
-    taken = wanted.filter(letter => is_listed(with_letter(word, at, letter)))
+    if across.spoiled_by(choice) > 0 { continue }
+    taken = letters_taken(choice, next.steps_to(slot), wanted)
+    prove every word in pending {
+      if is_step(grid, Entry { slot, word }, crossings, choice) { taken.has(word[steps]) }
+    } by {
+      step_unspoils(grid, Entry { slot, word }, crossings, choice)
+    }
+
     if taken.is_empty() { continue }
-    after = grid.with_entry(Entry { slot: next, word }) catch _ { continue }
-    helped = pending.filter(other => taken.has(other[steps]))
-    for reached in reachable(after, slot, helped, crossings[1..]) { found.add(reached) }
-    pending.retain(other => not found.has(other))
+    change = Entry { slot: next, word: choice }
+    after = grid.with_entry(change) catch _ { continue }
+    prove every word in pending {
+      is_step(grid, Entry { slot, word }, crossings, choice)
+        == can_reach(after, Entry { slot, word }, crossings[1..])
+    } by {
+      same_step(grid, Entry { slot, word }, crossings, choice, after)
+    }
+
+    helped = pending.filter(word => taken.has(word[steps]))
+    found.add_all(reachable(after, slot, helped, crossings[1..]))
+    pending.retain(word => not found.has(word))
     wanted = letters_at(pending, steps)
+  }
+
+  prove every word in pending { not can_reach(grid, Entry { slot, word }, crossings) } by {
+    prove every after: Grid {
+      if is_change(grid, Entry { slot: next, word: after.word_at(next) }, after) {
+        not can_reach(after, Entry { slot, word }, crossings[1..])
+      }
+    } by {
+      prove choices.has(after.word_at(next))
+      prove not is_step(grid, Entry { slot, word }, crossings, after.word_at(next))
+    }
   }
 
   found
 }
 
 // Whether the word is there already, or fits.
-fn is_clear(grid: Grid, entry: Entry) -> Bool {
-  _ = grid.with_entry(entry) catch refusal { return refusal is :unchanged }
+fn is_clear(grid: Grid, aim: Entry) -> Bool {
+  claim result == can_reach(grid, aim, [])
+
+  _ = grid.with_entry(aim) catch _ { return grid.word_at(aim.slot) == aim.word }
   true
 }
 
-// Those of the `words` for `slot` that `later` might take, however the `crossings` were changed.
-fn hopeful(grid: Grid, slot: Slot, words: [Text], later: Slot, crossings: [Slot]) -> List<Text> {
-  (steps, at) = (slot.steps_to(later), later.steps_to(slot))
-  choices = candidates(grid, later, crossings)
-  others = crossings.filter(other => other != later) + [slot]
-  settled = grid.entries.filter(entry => entry.slot != later and is_apart(entry.slot, others))
-  taken = letters_at(words, steps).filter(letter => {
-    choices.any(
-      choice => could_end(Entry { slot: later, word: with_letter(choice, at, letter) }, settled)
-    )
-  })
-
-  words.filter(word => taken.has(word[steps]))
-}
-
-fn is_apart(slot: Slot, others: [Slot]) -> Bool {
-  others.all(other => other != slot and not other.crosses(slot))
-}
-
-// Whether `ending` is listed, and repeats none of the `settled` words, which only it can alter.
-fn could_end(ending: Entry, settled: [Entry]) -> Bool {
-  is_listed(ending.word) and settled.all(entry => {
-    ending.word != if entry.slot.crosses(ending.slot) { crossed(entry, ending) } else { entry.word }
-  })
-}
-
-// Each letter that any of the words has there, once.
-fn letters_at(words: [Text], at: Int) -> List<u8> {
-  var letters = List<u8>()
-  for word in words {
-    if not letters.has(word[at]) { letters.push(word[at]) }
+// Those of the `letters` that could stand at `at`, and leave the word listed.
+fn letters_taken(word: Str, at: Int, letters: [u8]) -> List<u8> {
+  require 0 <= at < word.size
+  claim every other: Text {
+    if is_listed(other) and differs_only_at(word, other, at) and letters.has(other[at]) {
+      result.has(other[at])
+    }
   }
 
-  letters
+  letters.filter(letter => is_listed(with_letter(word, at, letter)))
 }
 
-// These include every word that `slot` could hold, if only the `loose` slots were changed.
-pub fn candidates(grid: Grid, slot: Slot, loose: [Slot]) -> List<Text> {
-  var words = words_of_length(slot.length).list()
-  for other in grid.entries {
-    if not other.slot.crosses(slot) { continue }
-    letters = letters_at(variants(other, loose), other.slot.steps_to(slot))
-    steps = slot.steps_to(other.slot)
-    words.retain(word => letters.has(word[steps]))
+// Whether writing `word` in the first of the crossings keeps `aim` within reach through the rest.
+pub spec fn is_step(grid: Grid, aim: Entry, crossings: [Slot], word: Text) -> Bool {
+  crossings.first() is some(slot) and any after: Grid {
+    is_change(grid, Entry { slot, word }, after) and can_reach(after, aim, crossings[1..])
   }
-
-  words
 }
 
-// The listed words that differ from this one only where the `loose` slots cover it.
-fn variants(entry: Entry, loose: [Slot]) -> List<Text> {
-  var fixed = List<Int>()
-  for steps in 0..entry.slot.length {
-    if not loose.any(slot => slot.covers(entry.slot.square(steps))) { fixed.push(steps) }
+// It doesn't matter which of the grids that look the same a step is taken to.
+pub proof fn same_step(grid: Grid, aim: Entry, crossings: [Slot], word: Text, after: Grid) {
+  require crossings.size > 0 and is_change(grid, Entry { slot: crossings[0], word }, after)
+  claim is_step(grid, aim, crossings, word) == can_reach(after, aim, crossings[1..])
+
+  prove every other: Grid {
+    if is_change(grid, Entry { slot: crossings[0], word }, other)
+        and can_reach(other, aim, crossings[1..]) {
+      can_reach(after, aim, crossings[1..])
+    }
+  } by {
+    same_change(grid, grid, Entry { slot: crossings[0], word }, other)
+    same_reach(other, after, aim, crossings[1..])
+  }
+}
+
+proof fn same_reach(one: Grid, other: Grid, aim: Entry, crossings: [Slot]) {
+  require is_alike(one, other) and can_reach(one, aim, crossings)
+  claim can_reach(other, aim, crossings)
+
+  prove every change: Entry {
+    every after: Grid {
+      if is_change(one, change, after) { is_change(other, change, after) }
+    }
+  } by {
+    same_change(one, other, change, after)
+  }
+}
+
+// No later step alters a crossing, so its own step has to leave it unspoiled.
+pub proof fn step_unspoils(grid: Grid, aim: Entry, crossings: [Slot], word: Text) {
+  require are_crossings(grid, aim.slot, crossings) and is_step(grid, aim, crossings, word)
+
+  spec next = crossings[0]
+  claim any ending: Text {
+    is_listed(ending)
+      and differs_only_at(word, ending, next.steps_to(aim.slot))
+      and ending.get(next.steps_to(aim.slot)) == aim.word.get(aim.slot.steps_to(next))
   }
 
-  words_of_length(entry.slot.length)
-    .filter(word => fixed.all(steps => word[steps] == entry.word[steps]))
+  prove every after: Grid {
+    if is_change(grid, Entry { slot: next, word }, after)
+        and can_reach(after, aim, crossings[1..]) {
+      not spoils(after, aim, next)
+    }
+  } by {
+    stays_unspoiled(after, aim, next, crossings[1..])
+  }
+}
+
+pub proof fn stays_unspoiled(grid: Grid, aim: Entry, slot: Slot, crossings: [Slot]) {
+  require are_crossings(grid, aim.slot, crossings) and can_reach(grid, aim, crossings)
+  require grid.shape.slots.has(slot) and slot.crosses(aim.slot) and not crossings.has(slot)
+  claim not spoils(grid, aim, slot)
+
+  reaches_ending(grid, aim, crossings)
+  prove every end: Ending {
+    if is_ending(grid, aim, crossings, end) { not spoils(grid, aim, slot) }
+  } by {
+    alters_crossing(end.cleared, aim, end.done, slot)
+    prove every steps in 0..slot.length {
+      end.cleared.letter_at(slot.square(steps)) == grid.letter_at(slot.square(steps))
+    } by {
+      prove every crossing in crossings { not crossing.covers(slot.square(steps)) } by {
+        keep_apart(grid.shape, crossing, slot, slot.square(steps))
+      }
+    }
+
+    prove end.cleared.word_at(slot) == grid.word_at(slot)
+  }
+}
+
+proof fn reaches_ending(grid: Grid, aim: Entry, crossings: [Slot]) {
+  require can_reach(grid, aim, crossings)
+  claim has_ending(grid, aim, crossings)
+
+  if crossings.first() is some(next) {
+    prove every after: Grid {
+      if is_change(grid, Entry { slot: next, word: after.word_at(next) }, after)
+          and can_reach(after, aim, crossings[1..]) {
+        has_ending(grid, aim, crossings)
+      }
+    } by {
+      reaches_ending(after, aim, crossings[1..])
+      prove every end: Ending {
+        if is_ending(after, aim, crossings[1..], end) { is_ending(grid, aim, crossings, end) }
+      }
+    }
+  } else {
+    prove if grid.word_at(aim.slot) == aim.word {
+      is_ending(grid, aim, crossings, Ending { cleared: grid, done: grid })
+    }
+
+    prove every done: Grid {
+      if is_change(grid, aim, done) {
+        is_ending(grid, aim, crossings, Ending { cleared: grid, done })
+      }
+    }
+  }
 }

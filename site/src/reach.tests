@@ -2,6 +2,7 @@ import random { Rng }
 import ./contents { Part }
 import ./fitting { all_moves, moves_in }
 import ./grid { Refusal }
+import ./lookahead { hopeful }
 import ./samples { entry_in, slot_named }
 import ./setter
 

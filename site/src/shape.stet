@@ -217,10 +217,9 @@ proof fn open_along(open_squares: [Square], slot: Slot, steps: Int) {
 // Slots share a square only where they cross.
 pub proof fn keep_apart(shape: Shape, one: Slot, other: Slot, square: Square) {
   require shape.slots.has(one) and shape.slots.has(other)
-  require one.covers(square) and other.covers(square)
-  claim one == other or one.crosses(other)
+  claim if one.covers(square) and other.covers(square) { one == other or one.crosses(other) }
 
-  if one.direction == other.direction {
+  if one.covers(square) and other.covers(square) and one.direction == other.direction {
     spec ahead = other.row - one.row + other.column - one.column
     if ahead > 0 { open_along(shape.open_squares, one, ahead - 1) }
     if ahead < 0 { open_along(shape.open_squares, other, -ahead - 1) }
