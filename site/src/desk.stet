@@ -83,13 +83,19 @@ pub view Desk(
     (@hovered, @pencilled) = (none, none)
   }
 
+  // The grid, the stamps and the score all come from storage, so what can't reach it can't alter
+  // them.
   fn pencil(offer: Offer?) {
+    claim never uses Storage
+
     @pencilled = offer
     if offer is not none { @hovered = none }
   }
 
   // On a phone, the book is out of sight while the grid is in view.
   fn tap(offer: Offer) {
+    claim never uses Storage
+
     pencil(copy offer)
     Window.scroll_into_view(if offer.fits() { "claims" } else { "puzzle" })
 
@@ -109,6 +115,8 @@ pub view Desk(
   }
 
   fn follow(take next: Aim) {
+    claim never uses Storage
+
     select(next.slot())
     @aimed = next
   }

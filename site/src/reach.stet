@@ -54,6 +54,8 @@ pub fn words_within_reach(grid: Grid, slot: Slot) -> List<Reach> {
   require grid.shape.slots.has(slot)
   claim every reach in result { reach.is_right(grid, slot) }
 
+  claim result.map(reach => (reach.spoiled.size, reach.word)).is_sorted()
+
   // No word that's within reach is left out.
   claim every word: Text {
     if is_within_reach(grid, Entry { slot, word }) { result.any(reach => reach.word == word) }
