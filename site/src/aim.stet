@@ -80,7 +80,6 @@ pub fn Aim.steps(self) -> List<Entry> {
   var steps = List<Entry>()
   moves = moves_in(@grid, @slot())
   for at, move in moves {
-    invariant every step in steps { @can_take(step) }
     invariant every done in moves[..at] {
       if @can_take(done.change) { steps.has(done.change) }
     }

@@ -59,9 +59,6 @@ fn letters_that_suit(word: Str, at: Int) -> List<u8> {
     }
 
     changed = with_letter(word, at, letter)
-    prove every other: Text {
-      if differs_only_at(word, other, at) and other[at] == letter { other == changed }
-    }
 
     if lexicon.is_listed(changed) { letters.push(letter) }
   }

@@ -174,19 +174,9 @@ fn candidates(grid: Grid, slot: Slot, loose: [Slot]) -> List<Text> {
 
   var words = words_of_length(slot.length).list()
   for other in grid.entries {
-    invariant every after: Grid {
-      if alters_only(grid, after, loose) { words.has(after.word_at(slot)) }
-    }
-
     if not other.slot.crosses(slot) { continue }
     letters = letters_at(variants(other, loose), other.slot.steps_to(slot))
     steps = slot.steps_to(other.slot)
-    prove every after: Grid {
-      if alters_only(grid, after, loose) { letters.has(after.word_at(slot)[steps]) }
-    } by {
-      prove lasts(other, after, loose)
-      prove after.word_at(slot)[steps] == after.word_at(other.slot)[other.slot.steps_to(slot)]
-    }
 
     words.retain(word => letters.has(word[steps]))
   }

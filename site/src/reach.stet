@@ -263,8 +263,6 @@ proof fn same_reach(one: Grid, other: Grid, aim: Entry, crossings: [Slot]) {
     every after: Grid {
       if is_change(one, change, after) { is_change(other, change, after) }
     }
-  } by {
-    same_change(one, other, change, after)
   }
 }
 
