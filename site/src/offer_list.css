@@ -12,6 +12,8 @@
   background: none;
   line-height: 1.3;
   cursor: pointer;
+  /* A quick second tap writes the word, and mustn't zoom the page. */
+  touch-action: manipulation;
 }
 @media (hover: hover) {
   .offer:hover { background: #fbe38a77 }

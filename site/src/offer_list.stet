@@ -75,6 +75,8 @@ view OfferRow(
     class.held={held == offer.change.word}
     role="option"
     aria-selected={list.active == at}
+    aria-posinset={at + 1}
+    aria-setsize={list.listed.size}
     on.pointermove={if not event.touch { on.point(offer.change.word) }}
     on.click={list.pick(at)}
   >

@@ -206,7 +206,7 @@ pub view WordCard(
       list={@list}
       offers={@offers}
       shape={grid.shape}
-      held={@held}
+      held={if @is_browsing { none } else { @held }}
       is_browsing={@is_browsing}
       on.point={@pointed = value}
       on.pointerdown={@is_touching = event.touch or event.pen}

@@ -269,3 +269,17 @@ test "the last of over a thousand words within reach can be got to, by keys or b
   wait(1s)
   expect tab.bounding_box(row("WREN")).overlaps(tab.bounding_box(css(".offers")))
 }
+
+test "the word that Enter would write is scrolled into view, after a search or a key" {
+  set_time_limit(120s)
+  (address, word) = each(("/", "HAZE"), ("/", "HOB"), ("/?part=appendix-2", "YARD"))
+  tab = open_tab(address)
+  tab.click(css(".clue", showing: word))
+  tab.scroll_by(css(".offers"), 0.0, 8000.0)
+  for key in ["e", "up", "down"] {
+    tab.press(key)
+    wait(1s)
+    expect tab.bounding_box(css(`[aria-selected="true"]`))
+      .overlaps(tab.bounding_box(css(".offers")))
+  }
+}
