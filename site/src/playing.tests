@@ -1,9 +1,21 @@
 // Steps and questions that several files' page tests share.
 import random { Rng }
 import test_tabs { BrowserTab, css, open_blank_tab }
+import ./shape { Slot }
 
 // The letters that are drawn, row by row.
 pub fn letters(tab: BrowserTab) -> Text { tab.texts(css(".letter")).join("") }
+
+// A slot as it looks, with any pencilled marks over the printed letters. A square is 60 units wide.
+pub fn as_drawn(tab: BrowserTab, slot: Slot) -> Text {
+  slot
+    .squares()
+    .map(square => {
+      corner = "translate({square.column * 60} {square.row * 60})"
+      tab.texts(css("[transform=\"{corner}\"] :is(.letter, .pencil)")).last() else ""
+    })
+    .join("")
+}
 
 pub fn verdicts(tab: BrowserTab) -> Text { tab.texts(css(".verdict")).join(" ") }
 
