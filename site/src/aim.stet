@@ -1,10 +1,10 @@
 // A word that the player is making room for, one crossing at a time.
 import ./fitting { moves_in }
-import ./grid { Entry, Grid, is_change, is_legal }
+import ./grid { Entry, Grid, is_change, is_legal, spoiled_slots }
 import ./lexicon
 import ./reach {
   are_crossings, can_reach, is_step, is_within_reach, reachable, same_step, spoiled_by,
-  spoiled_slots, stays_unspoiled,
+  stays_unspoiled,
 }
 import ./shape { Slot }
 

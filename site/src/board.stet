@@ -1,6 +1,7 @@
 // Draws a crossword in SVG, with whatever has been pasted on it or ringed.
 import ./grid { Grid }
 import ./offers { Offer }
+import ./pencil { marks_for }
 import ./shape { Slot, Square }
 import ./statement { Finding, Region, region_depth }
 
@@ -74,9 +75,11 @@ view Letter(letter: Ascii, was: Ascii, square: Square) {
 
 // Shows the letters that a word would alter, and the crossings that it would spoil.
 view Pencilling(offer: Offer, grid: Grid) {
+  live marks = marks_for(grid, offer.change)
+
   <g class="pencilling">
     for steps, square in offer.change.slot.squares() key steps {
-      letter = offer.change.word[steps]
+      letter = @marks[steps]
       if letter != grid.letter_at(square) {
         <g transform={corner_of(square)}>
           <rect class="tracing" x="10" y="11" width="43" height="43" rx="3"/>

@@ -1,5 +1,5 @@
 // Finds the words that fit a slot. This only proposes them, and `Grid.with_entry` decides.
-import ./grid { Entry, Grid, alters_only, is_change, is_legal }
+import ./grid { Entry, Grid, alters_only, differs_only_at, is_change, is_legal }
 import ./lexicon
 import ./shape { Slot }
 
@@ -64,11 +64,6 @@ fn letters_that_suit(word: Str, at: Int) -> List<u8> {
   }
 
   letters
-}
-
-pub spec fn differs_only_at(word: Str, other: Str, at: Int) -> Bool {
-  other.size == word.size
-    and every steps in 0..word.size { steps == at or other[steps] == word[steps] }
 }
 
 pub fn with_letter(word: Str, at: Int, letter: u8) -> Text {

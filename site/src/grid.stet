@@ -24,8 +24,9 @@ pub type Refusal =
   | not_plain
   | wrong_length
   | unchanged
-  // These entries would not be listed words.
-  | unlisted(List<Entry>)
+  | unlisted
+  // The crossing words that it would spoil, as they stand now.
+  | spoils(List<Entry>)
   | repeated(Text)
 
 fn letter_in(letters: Letters, square: Square) -> Ascii { letters.get(square) else ' ' }
@@ -75,22 +76,9 @@ fn is_sound(entries: [Entry]) -> Bool {
   }
 }
 
-spec fn are_unlisted(entries: [Entry]) -> Bool {
-  entries.size > 0 and every entry in entries { not lexicon.is_listed(entry.word) }
-}
-
-fn fault_in(entries: [Entry]) -> Refusal? {
-  claim (result is none) == is_sound(entries)
-  claim match result {
-    none | some(:repeated(_)) => true
-    some(:unlisted(found)) => are_unlisted(found)
-    else => false
-  }
-
-  unlisted = entries.filter(entry => not lexicon.is_listed(entry.word))
-  if not unlisted.is_empty() { return :unlisted(unlisted) }
+fn repeat_in(entries: [Entry]) -> Text? {
   for later, entry in entries {
-    if entries[..later].any(earlier => earlier.word == entry.word) { return :repeated(entry.word) }
+    if entries[..later].any(earlier => earlier.word == entry.word) { return entry.word }
   }
 
   none
@@ -127,7 +115,7 @@ pub fn Grid.of(rows: [Str]) -> Grid? {
     }
   }
 
-  if fault_in(entries) is not none { return none }
+  if not is_sound(entries) { return none }
   Grid { shape: Frozen.of(shape), letters, entries }
 }
 
@@ -160,14 +148,30 @@ pub fn Grid.with_entry(self, entry: Entry) -> Grid fails Refusal {
   }
 
   claim if fails :unchanged { entry.word == @word_at(entry.slot) }
-  claim if fails :unlisted(spoiled) { are_unlisted(spoiled) }
+  claim if fails :unlisted { not lexicon.is_listed(entry.word) }
+
+  // A word that's refused for its crossings names each that it would spoil, and no other.
+  claim if fails :spoils(named) {
+    lexicon.is_listed(entry.word)
+      and not named.is_empty()
+      and named == spoiled_slots(self, entry).map(slot => Entry { slot, word: @word_at(slot) })
+  }
+
+  claim if fails :repeated(_) { spoiled_slots(self, entry).is_empty() }
+
+  // No refusal makes up a word.
+  claim if fails :spoils(named) {
+    every other in named { lexicon.is_listed(other.word) }
+  }
+
+  claim if fails :repeated(word) { lexicon.is_listed(word) }
 
   slot = entry.slot
   if not @shape.slots.has(slot) { fail Refusal.no_such_slot }
   if not is_plain(entry.word) { fail Refusal.not_plain }
   if entry.word.size != slot.length { fail Refusal.wrong_length }
   if entry.word == @word_at(slot) { fail Refusal.unchanged }
-  if not lexicon.is_listed(entry.word) { fail Refusal.unlisted([entry]) }
+  if not lexicon.is_listed(entry.word) { fail Refusal.unlisted }
 
   letters = written(@letters, entry)
   entries = read_entries(@shape, letters)
@@ -177,7 +181,9 @@ pub fn Grid.with_entry(self, entry: Entry) -> Grid fails Refusal {
     one_outcome(@shape, slot, @letters, letters, after.letters)
   }
 
-  if fault_in(entries) is some(fault) { fail fault }
+  spoiled = entries.filter(other => not lexicon.is_listed(other.word))
+  if not spoiled.is_empty() { fail Refusal.spoils(spoiled) }
+  if repeat_in(entries) is some(word) { fail Refusal.repeated(word) }
   Grid { shape: @shape, letters, entries }
 }
 
@@ -193,6 +199,26 @@ pub spec fn is_change(before: Grid, entry: Entry, after: Grid) -> Bool {
 
 pub spec fn is_legal(grid: Grid, entry: Entry) -> Bool {
   any after: Grid { is_change(grid, entry, after) }
+}
+
+// A shape's slots are in the order of their numbers.
+pub spec fn spoiled_slots(grid: Grid, aim: Entry) -> [Slot] {
+  grid.shape.slots.filter(slot => spoils(grid, aim, slot))
+}
+
+// Whether the word in `slot` wouldn't be listed with the letter that `aim` has there.
+pub spec fn spoils(grid: Grid, aim: Entry, slot: Slot) -> Bool {
+  at = slot.steps_to(aim.slot)
+  slot.crosses(aim.slot) and not any word: Text {
+    lexicon.is_listed(word)
+      and differs_only_at(grid.word_at(slot), word, at)
+      and word.get(at) == aim.word.get(aim.slot.steps_to(slot))
+  }
+}
+
+pub spec fn differs_only_at(word: Str, other: Str, at: Int) -> Bool {
+  other.size == word.size
+    and every steps in 0..word.size { steps == at or other[steps] == word[steps] }
 }
 
 // Whether no square differs but those that these slots cover.

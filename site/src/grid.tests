@@ -17,12 +17,11 @@ test "a word may turn the one that it crosses into another listed word" {
 test "a refusal names each crossing that would be spoiled" {
   grid = grid_of(sample_rows)
   spoiled = [entry_in(grid, "1 Down", "BREEP"), entry_in(grid, "2 Down", "GOE")]
-  expect words_after("1 Across", "BAG") fails Refusal.unlisted(spoiled)
+  expect words_after("1 Across", "BAG") fails Refusal.spoils(spoiled)
 }
 
 test "a word that's unlisted, the wrong length or already there is refused" {
-  grid = grid_of(sample_rows)
-  expect words_after("1 Across", "CXT") fails Refusal.unlisted([entry_in(grid, "1 Across", "CXT")])
+  expect words_after("1 Across", "CXT") fails Refusal.unlisted
   expect words_after("1 Across", "CÉ") fails Refusal.not_plain
   expect words_after("1 Across", "COAT") fails Refusal.wrong_length
   expect words_after("1 Across", "CAT") fails Refusal.unchanged

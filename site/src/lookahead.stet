@@ -1,7 +1,7 @@
 // Rules out words that one of their crossings could never take, without trying any changes. This
 // only saves time, so all that's claimed is that it never rules out too much.
-import ./fitting { alters_crossing, crossed, differs_only_at, with_letter }
-import ./grid { Entry, Grid, alters_only }
+import ./fitting { alters_crossing, crossed, with_letter }
+import ./grid { Entry, Grid, alters_only, differs_only_at }
 import ./lexicon { is_listed, words_of_length }
 import ./shape { Slot, keep_apart }
 

@@ -25,7 +25,7 @@ pub fn Offer.is_within_reach(self) -> Bool { @prospect is :within_reach(_) }
 pub fn Offer.spoiled(self) -> List<Slot> {
   match @prospect {
     :within_reach(spoiled) => spoiled
-    :blocked(:unlisted(entries)) => entries.map(entry => entry.slot)
+    :blocked(:spoils(entries)) => entries.map(entry => entry.slot)
     else => []
   }
 }

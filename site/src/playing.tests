@@ -8,8 +8,7 @@ pub fn letters(tab: BrowserTab) -> Text { tab.texts(css(".letter")).join("") }
 
 // A slot as it looks, with any pencilled marks over the printed letters. A square is 60 units wide.
 pub fn as_drawn(tab: BrowserTab, slot: Slot) -> Text {
-  slot
-    .squares()
+  slot.squares()
     .map(square => {
       corner = "translate({square.column * 60} {square.row * 60})"
       tab.texts(css("[transform=\"{corner}\"] :is(.letter, .pencil)")).last() else ""

@@ -1,6 +1,9 @@
 // Finds the blocked words that could be written after one change to each crossing that they spoil.
-import ./fitting { Crossings, alters_crossing, crossed, differs_only_at, with_letter }
-import ./grid { Entry, Grid, alters_only, is_alike, is_change, is_legal, same_change }
+import ./fitting { Crossings, alters_crossing, crossed, with_letter }
+import ./grid {
+  Entry, Grid, alters_only, differs_only_at, is_alike, is_change, is_legal, same_change,
+  spoiled_slots, spoils,
+}
 import ./lexicon { is_listed, words_of_length }
 import ./lookahead { Ending, has_ending, hopeful, is_ending, letters_at }
 import ./shape { Slot, keep_apart }
@@ -11,21 +14,6 @@ pub spec fn is_within_reach(grid: Grid, aim: Entry) -> Bool {
     and aim.word.size == aim.slot.length
     and not spoiled_slots(grid, aim).is_empty()
     and can_reach(grid, aim, spoiled_slots(grid, aim))
-}
-
-// A shape's slots are in the order of their numbers.
-pub spec fn spoiled_slots(grid: Grid, aim: Entry) -> [Slot] {
-  grid.shape.slots.filter(slot => spoils(grid, aim, slot))
-}
-
-// Whether the word in `slot` wouldn't be listed with the letter that `aim` has there.
-pub spec fn spoils(grid: Grid, aim: Entry, slot: Slot) -> Bool {
-  at = slot.steps_to(aim.slot)
-  slot.crosses(aim.slot) and not any word: Text {
-    is_listed(word)
-      and differs_only_at(grid.word_at(slot), word, at)
-      and word.get(at) == aim.word.get(aim.slot.steps_to(slot))
-  }
 }
 
 // Whether `aim` would fit, or be there already, after one legal change to each crossing in turn.

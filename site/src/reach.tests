@@ -32,7 +32,7 @@ test "a word that spoils nothing, and only repeats another, isn't within reach" 
 // The rest is a plain model, which knows only what `with_entry` says.
 fn plainly_spoiled(grid: Grid, aim: Entry) -> List<Slot> {
   _ = grid.with_entry(aim) catch refusal {
-    :unlisted(entries) = refusal else return []
+    :spoils(entries) = refusal else return []
     return entries
       .map(entry => entry.slot)
       .sorted_by(slot => grid.shape.number_at(slot.square(0)) else 0)

@@ -107,8 +107,8 @@ pub fn objection(refusal: Refusal, change: Entry, shape: Shape) -> Text {
     :wrong_length => "{shape.name_of(change.slot)} needs {spelled(change.slot.length)} letters."
     :unchanged => "{change.word} is there already."
     :repeated(word) => "{word} would be in the grid twice."
-    :unlisted(entries) if entries.has(change) => "{change.word} isn’t in the word list."
-    :unlisted(entries) => {
+    :unlisted => "{change.word} isn’t in the word list."
+    :spoils(entries) => {
       "{change.word} would make {series(entries.map(entry => "{shape.name_of(entry.slot)} read {entry.word}"))}."
     }
   }
