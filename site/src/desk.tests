@@ -58,7 +58,7 @@ test "a blocked word that's tapped is pencilled and refused, and has no Write" {
   tab.tap("1 Across, HAZE")
   tab.type("Letters or a word", "hil")
   tab.tap(row("HILL"))
-  expect tab.texts(role(:alert)) == ["HILL would make 2 Down read LWE."]
+  expect tab.texts(role(:alert)) == ["HILL would spoil EWE at 2 Down."]
   expect tab.count(css(".spoiled")) == 1 and not tab.is_visible("Write")
 }
 

@@ -1,7 +1,7 @@
 // A finished crossword, and the one way to alter it.
 import json { Json }
 import ./lexicon
-import ./shape { Shape, Slot, Square, is_run }
+import ./shape { Shape, Slot, Square, is_run, keep_apart }
 
 type Letters = Map<Square, Ascii>
 
@@ -181,8 +181,17 @@ pub fn Grid.with_entry(self, entry: Entry) -> Grid fails Refusal {
     one_outcome(@shape, slot, @letters, letters, after.letters)
   }
 
-  spoiled = entries.filter(other => not lexicon.is_listed(other.word))
-  if not spoiled.is_empty() { fail Refusal.spoils(spoiled) }
+  prove every other in @shape.slots {
+    spoils(self, entry, other) == not lexicon.is_listed(spell(letters, other))
+  } by {
+    spoils_just_unlisted(self, entry, letters, other)
+  }
+
+  if entries.any(other => not lexicon.is_listed(other.word)) {
+    spoiled = @shape.slots.filter(other => not lexicon.is_listed(spell(letters, other)))
+    fail Refusal.spoils(spoiled.map(other => Entry { slot: other, word: @word_at(other) }))
+  }
+
   if repeat_in(entries) is some(word) { fail Refusal.repeated(word) }
   Grid { shape: @shape, letters, entries }
 }
@@ -258,6 +267,26 @@ pub proof fn same_change(one: Grid, other: Grid, entry: Entry, after: Grid) {
     if is_change(other, entry, outcome) { is_alike(after, outcome) }
   } by {
     one_outcome(other.shape, entry.slot, other.letters, after.letters, outcome.letters)
+  }
+}
+
+// Writing a listed word leaves another slot unlisted just when it spoils that slot.
+proof fn spoils_just_unlisted(grid: Grid, entry: Entry, letters: Letters, slot: Slot) {
+  require grid.shape.slots.has(entry.slot) and grid.shape.slots.has(slot)
+  require lexicon.is_listed(entry.word) and spell(letters, entry.slot) == entry.word
+  require agree_outside(entry.slot, grid.letters, letters)
+  claim spoils(grid, entry, slot) == not lexicon.is_listed(spell(letters, slot))
+
+  if slot.crosses(entry.slot) {
+    spec at = slot.steps_to(entry.slot)
+    prove differs_only_at(grid.word_at(slot), spell(letters, slot), at)
+    prove spell(letters, slot).get(at) == entry.word.get(entry.slot.steps_to(slot))
+  } else if slot != entry.slot {
+    prove every steps in 0..slot.length { not entry.slot.covers(slot.square(steps)) } by {
+      keep_apart(grid.shape, slot, entry.slot, slot.square(steps))
+    }
+
+    prove spell(letters, slot) == grid.word_at(slot)
   }
 }
 

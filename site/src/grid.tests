@@ -14,9 +14,9 @@ test "a word may turn the one that it crosses into another listed word" {
   expect words_after("1 Across", "CAR") == ["CAR", "EEL", "PEAR", "CREEP", "ROE", "PALE"]
 }
 
-test "a refusal names each crossing that would be spoiled" {
+test "a refusal names each crossing that would be spoiled, as it stands" {
   grid = grid_of(sample_rows)
-  spoiled = [entry_in(grid, "1 Down", "BREEP"), entry_in(grid, "2 Down", "GOE")]
+  spoiled = [entry_in(grid, "1 Down", "CREEP"), entry_in(grid, "2 Down", "TOE")]
   expect words_after("1 Across", "BAG") fails Refusal.spoils(spoiled)
 }
 

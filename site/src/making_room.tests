@@ -27,11 +27,11 @@ test "only a word within reach is refused with Make room, and taking aim changes
   tab = open_tab("/?part=chapter-5")
   before = (letters(tab), verdicts(tab), saved(tab))
   write(tab, "5 Across, POACHER", "butcher")
-  expect tab.texts(role(:alert)) == ["BUTCHER would make 1 Down read SHIB and 4 Down read LTPEL."]
+  expect tab.texts(role(:alert)) == ["BUTCHER would spoil SHIP at 1 Down and LAPEL at 4 Down."]
   expect not tab.is_visible("Make room")
   tab.type("Letters or a word", "")
   tab.click(row("BROTHER"))
-  expect tab.texts(role(:alert)) == ["BROTHER would make 1 Down read SHIB and 4 Down read LOPEL."]
+  expect tab.texts(role(:alert)) == ["BROTHER would spoil SHIP at 1 Down and LAPEL at 4 Down."]
   tab.click("Make room")
   expect card(tab) == "1 Down: instead of SHIP. Making room for BROTHER at 5 Across."
   expect (letters(tab), verdicts(tab), saved(tab)) == before

@@ -90,7 +90,7 @@ fn side_effects(offer: Offer, shape: Shape) -> Text {
   match offer.prospect {
     :fits(knock_ons) => knock_ons.map(other => "{other.was} → {other.now.word}").join(", ")
     :within_reach(spoiled) => "alter {series(spoiled.map(slot => shape.name_of(slot)))}"
-    :blocked(:spoils(entries)) => "makes {entries.map(entry => entry.word).join(", ")}"
+    :blocked(:spoils(entries)) => "spoils {entries.map(entry => entry.word).join(", ")}"
     :blocked(:repeated(word)) => "repeats {word}"
     :blocked(_) => ""
   }

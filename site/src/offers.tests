@@ -46,7 +46,7 @@ test "an offer says what else it would change, or what's in its way" {
     == :fits([Revision { was: "TOE", now: entry_in(grid, "2 Down", "ROE") }])
   expect offers[1].prospect == :within_reach([slot_named(grid, "2 Down")])
   expect offered(Search { letters: "tax" })[0].prospect
-    == :blocked(:spoils([entry_in(grid, "1 Down", "TREEP"), entry_in(grid, "2 Down", "XOE")]))
+    == :blocked(:spoils([entry_in(grid, "1 Down", "CREEP"), entry_in(grid, "2 Down", "TOE")]))
 }
 
 test "the card says that a word fits just when trying it would work" {

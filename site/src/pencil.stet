@@ -1,7 +1,8 @@
 // What's drawn over the grid while a word is pencilled in it.
-import ./grid { Entry, Grid, spoiled_slots }
+import ./grid { Entry, Grid, differs_only_at, spoiled_slots, spoils }
 import ./lexicon { is_listed }
-import ./shape { Slot, Square }
+import ./reach { spoiled_by }
+import ./shape { Slot, Square, keep_apart }
 
 // One mark for each square of the word's slot.
 pub fn marks_for(grid: Grid, change: Entry) -> Text {
@@ -27,7 +28,24 @@ pub fn marks_for(grid: Grid, change: Entry) -> Text {
     }
   }
 
-  change.word
+  spoiled = spoiled_by(grid, change)
+  var marks = ""
+  for steps, letter in change.word.bytes {
+    is_spoiling = spoiled.any(slot => slot.covers(change.slot.square(steps)))
+    marks.push(if is_spoiling { '?' } else { Ascii(letter) })
+  }
+
+  prove every slot in grid.shape.slots {
+    every word: Text {
+      if reads(grid, Entry { slot: change.slot, word: marks }, slot, word) {
+        is_listed(word) or word.has('?')
+      }
+    }
+  } by {
+    reads_as_listed(grid, change, marks, slot, word)
+  }
+
+  marks
 }
 
 // Whether `slot` reads as `word` while the `marks` lie over the grid.
@@ -40,4 +58,29 @@ spec fn reads(grid: Grid, marks: Entry, slot: Slot, word: Text) -> Bool {
 spec fn seen_at(grid: Grid, marks: Entry, square: Square) -> u8? {
   if not marks.slot.covers(square) { return u8(grid.letter_at(square)) }
   marks.word.get(square.row - marks.slot.row + square.column - marks.slot.column)
+}
+
+proof fn reads_as_listed(grid: Grid, change: Entry, marks: Text, slot: Slot, word: Text) {
+  require grid.shape.slots.has(change.slot) and grid.shape.slots.has(slot)
+  require is_listed(change.word)
+    and change.word.size == change.slot.length
+    and marks.size == change.slot.length
+  require every steps in 0..marks.size { marks[steps] == '?' or marks[steps] == change.word[steps] }
+  require if spoils(grid, change, slot) { marks.get(change.slot.steps_to(slot)) == '?' }
+  require reads(grid, Entry { slot: change.slot, word: marks }, slot, word)
+  claim is_listed(word) or word.has('?')
+
+  if slot == change.slot {
+    prove word == marks
+  } else if slot.crosses(change.slot) {
+    spec at = slot.steps_to(change.slot)
+    prove differs_only_at(grid.word_at(slot), word, at)
+    prove word[at] == marks[change.slot.steps_to(slot)]
+  } else {
+    prove every steps in 0..slot.length { not change.slot.covers(slot.square(steps)) } by {
+      keep_apart(grid.shape, slot, change.slot, slot.square(steps))
+    }
+
+    prove word == grid.word_at(slot)
+  }
 }

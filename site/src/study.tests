@@ -77,7 +77,7 @@ test "two tabs work on one crossword, and neither can spoil the other's crossing
   write(one, "2 Down, EWE", "eve")
   write(one, "6 Across, DOLT", "dart")
   other.press_in("Letters or a word", "enter")
-  expect other.texts(css(".objection")) == ["FETA would make 2 Down read AVE."]
+  expect other.texts(css(".objection")) == ["FETA would spoil EVE at 2 Down."]
   other.type("Letters or a word", "hare")
   other.press_in("Letters or a word", "enter")
   expect letters(one) == "HAREOVBLUESIODART" and letters(other) == letters(one)

@@ -58,7 +58,7 @@ test "a word is pencilled in before it's chosen, and rubbed out by Escape" {
 test "a word that would spoil a crossing is refused, with the reason" {
   tab = open_tab("/")
   write(tab, "1 Across, HAZE", "hill")
-  expect tab.texts(role(:alert)) == ["HILL would make 2 Down read LWE."]
+  expect tab.texts(role(:alert)) == ["HILL would spoil EWE at 2 Down."]
   expect tab.count(css(".spoiled")) == 1 and letters(tab) == untouched
   tab.type("Letters or a word", "h")
   expect tab.count(role(:alert)) == 0
@@ -205,7 +205,7 @@ test "a refusal goes when the crossing that caused it is undone" {
   tab = open_tab("/")
   write(tab, "2 Down, EWE", "eye")
   write(tab, "1 Across, HAZE", "halo")
-  expect tab.texts(role(:alert)) == ["HALO would make 2 Down read OYE."]
+  expect tab.texts(role(:alert)) == ["HALO would spoil EYE at 2 Down."]
   tab.press_in("Ask for a hint", "ctrl+z")
   expect tab.texts(css(".tally")) == ["1 word fits."] and tab.count(role(:alert)) == 0
 }

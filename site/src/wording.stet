@@ -109,7 +109,7 @@ pub fn objection(refusal: Refusal, change: Entry, shape: Shape) -> Text {
     :repeated(word) => "{word} would be in the grid twice."
     :unlisted => "{change.word} isn’t in the word list."
     :spoils(entries) => {
-      "{change.word} would make {series(entries.map(entry => "{shape.name_of(entry.slot)} read {entry.word}"))}."
+      "{change.word} would spoil {series(entries.map(entry => "{entry.word} at {shape.name_of(entry.slot)}"))}."
     }
   }
 }

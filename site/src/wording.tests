@@ -83,7 +83,7 @@ fn objection_to(word: Str) -> Text {
 }
 
 test "a refusal says what's in the way" {
-  expect objection_to("BAG") == "BAG would make 1 Down read BREEP and 2 Down read GOE."
+  expect objection_to("BAG") == "BAG would spoil CREEP at 1 Down and TOE at 2 Down."
   expect objection_to("CXT") == "CXT isn’t in the word list."
   expect objection_to("COAT") == "1 Across needs three letters."
   expect objection_to("CAT") == "CAT is there already."
