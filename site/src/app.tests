@@ -114,3 +114,12 @@ test "How to play explains the forecast and making room" {
   tab.click("How to play")
   expect tab.texts(css("dialog ul b")) == ["The forecast.", "Making room."]
 }
+
+test "and what spoiling a crossing means" {
+  tab = open_tab("/")
+  tab.click("How to play")
+  expect tab.has_text(
+    role(:dialog),
+    "A word spoils a crossing if it would turn the other word into something that is not listed.",
+  )
+}

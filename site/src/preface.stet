@@ -23,6 +23,7 @@ pub view Preface(on.close) {
       <li>
         <b>"Keep every crossing sound."</b>
         " You may alter a shared letter if the other word becomes a listed word too, as when CAT becomes CAR and turns TOE into ROE. That is still one change."
+        " A word spoils a crossing if it would turn the other word into something that is not listed. It is then blocked, and is pencilled with a question mark in that square."
       </li>
       <li>
         <b>"Make every claim true at once."</b>" Each change costs a footnote, unless you undo it."
