@@ -277,16 +277,11 @@ proof fn spoils_just_unlisted(grid: Grid, entry: Entry, letters: Letters, slot: 
   require agree_outside(entry.slot, grid.letters, letters)
   claim spoils(grid, entry, slot) == not lexicon.is_listed(spell(letters, slot))
 
-  if slot.crosses(entry.slot) {
-    spec at = slot.steps_to(entry.slot)
-    prove differs_only_at(grid.word_at(slot), spell(letters, slot), at)
-    prove spell(letters, slot).get(at) == entry.word.get(entry.slot.steps_to(slot))
-  } else if slot != entry.slot {
+  // A slot that doesn't cross it keeps its word.
+  if slot != entry.slot and not slot.crosses(entry.slot) {
     prove every steps in 0..slot.length { not entry.slot.covers(slot.square(steps)) } by {
       keep_apart(grid.shape, slot, entry.slot, slot.square(steps))
     }
-
-    prove spell(letters, slot) == grid.word_at(slot)
   }
 }
 

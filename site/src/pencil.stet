@@ -1,5 +1,5 @@
 // What's drawn over the grid while a word is pencilled in it.
-import ./grid { Entry, Grid, differs_only_at, spoiled_slots, spoils }
+import ./grid { Entry, Grid, spoiled_slots, spoils }
 import ./lexicon { is_listed }
 import ./reach { spoiled_by }
 import ./shape { Slot, Square, keep_apart }
@@ -60,6 +60,7 @@ spec fn seen_at(grid: Grid, marks: Entry, square: Square) -> u8? {
   marks.word.get(square.row - marks.slot.row + square.column - marks.slot.column)
 }
 
+// A slot is the word's own, or takes one of its marks, or is left as it was.
 proof fn reads_as_listed(grid: Grid, change: Entry, marks: Text, slot: Slot, word: Text) {
   require grid.shape.slots.has(change.slot) and grid.shape.slots.has(slot)
   require is_listed(change.word)
@@ -73,14 +74,10 @@ proof fn reads_as_listed(grid: Grid, change: Entry, marks: Text, slot: Slot, wor
   if slot == change.slot {
     prove word == marks
   } else if slot.crosses(change.slot) {
-    spec at = slot.steps_to(change.slot)
-    prove differs_only_at(grid.word_at(slot), word, at)
-    prove word[at] == marks[change.slot.steps_to(slot)]
+    prove word[slot.steps_to(change.slot)] == marks[change.slot.steps_to(slot)]
   } else {
     prove every steps in 0..slot.length { not change.slot.covers(slot.square(steps)) } by {
       keep_apart(grid.shape, slot, change.slot, slot.square(steps))
     }
-
-    prove word == grid.word_at(slot)
   }
 }
