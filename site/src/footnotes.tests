@@ -1,7 +1,5 @@
-import random
 import ./contents { Part }
-import ./fitting { moves_in }
-import ./samples { entry_in }
+import ./samples { entry_in, random_game }
 
 // Plays these changes in the first chapter.
 fn trail_of(changes: [(Str, Str)]) -> Trail {
@@ -54,17 +52,6 @@ fn readings_in(text: Str) -> List<Text> {
   words
     .filter(word => word.size > 1 and word.bytes.all(byte => byte is 'A'..='Z'))
     .map(word => Text(word))
-}
-
-fn random_game(seed: u16) -> Trail {
-  var rng = random.new(seed)
-  var trail = Trail(Part.chapter(1 + seed % 8).open().puzzle.start())
-  for _ in 0..20 {
-    slot = rng.choice(trail.start().shape.slots) else panic("there's no slot")
-    if rng.choice(moves_in(trail.latest(), slot)) is some(move) { trail.add(move.change) }
-  }
-
-  trail
 }
 
 test "a reader can get from the old words to the new by the printed footnotes alone" (seed: u16) {

@@ -1,6 +1,10 @@
 // Crosswords that several files' tests share.
+import random
+import ./contents { Part }
+import ./fitting { moves_in }
 import ./grid { Entry, Grid }
 import ./shape { Slot, Square }
+import ./trail { Trail }
 
 // Across are CAT, EEL and PEAR, and Down are CREEP, TOE and PALE.
 pub const sample_rows: List<Str> = ["CAT#P", "R#O#A", "E#EEL", "E###E", "PEAR#"]
@@ -24,4 +28,15 @@ pub fn slot_named(grid: Grid, name: Str) -> Slot {
 
 pub fn entry_in(grid: Grid, name: Str, word: Str) -> Entry {
   Entry { slot: slot_named(grid, name), word }
+}
+
+pub fn random_game(seed: u16) -> Trail {
+  var rng = random.new(seed)
+  var trail = Trail(Part.chapter(1 + seed % 8).open().puzzle.start())
+  for _ in 0..20 {
+    slot = rng.choice(trail.start().shape.slots) else panic("there's no slot")
+    if rng.choice(moves_in(trail.latest(), slot)) is some(move) { trail.add(move.change) }
+  }
+
+  trail
 }

@@ -54,6 +54,23 @@ pub fn Trail.undo(edit self) {
   if @changes.pop() is not none { _ = @grids.pop() }
 }
 
+// A later change that stands in the way of a retraction, and why it would be refused without it.
+pub data Dependent { at: Int, refusal: Refusal }
+
+// The history as if the change at `retracted` had never been made. No other change is ever dropped,
+// so this fails at the first that would no longer be legal.
+pub fn Trail.without(self, retracted: Int) -> Trail fails Dependent {
+  require 0 <= retracted < @changes.size
+
+  var trail = Trail(@start())
+  for at, change in @changes {
+    if at == retracted { continue }
+    trail.add(change) catch refusal { fail Dependent { at, refusal } }
+  }
+
+  trail
+}
+
 // Only the changes are saved, and they're enough: replaying a history's changes loses none of them,
 // and ends at the same letters.
 pub proof fn replay_restores(played: Trail) {
