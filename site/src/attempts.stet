@@ -5,7 +5,11 @@ import ./grid { Entry, Grid, is_change }
 import ./puzzle { Puzzle, Win }
 import ./trail { Trail }
 
-pub type Step = write(Entry) | undo | start_again
+// A change to take back, and where it stood in the list. It has both, since another tab may have
+// altered the list by the time that it's saved.
+pub data Retraction { at: Int, change: Entry }
+
+pub type Step = write(Entry) | undo | retract(Retraction) | start_again
 
 // Only the changes are saved. The grid is got by replaying them, so no save can make it unsound.
 // `best` is the fewest changes that the part has been won in.
@@ -46,6 +50,9 @@ pub fn Progress.take_step(edit self, part: Part, step: Step) {
       @changes_in(part) == kept.changes + [change]
     :write(_) => @changes_in(part) == kept.changes
     :undo => @changes_in(part) == kept.changes[..max(kept.changes.size - 1, 0)]
+    :retract(Retraction { at, change }) => @changes_in(part) == kept.changes
+      or (kept.changes.get(at) == change
+        and @changes_in(part) == kept.changes[..at] + kept.changes[at + 1..])
     :start_again => @changes_in(part).is_empty()
   }
 
@@ -82,6 +89,9 @@ fn Attempt.take_step(edit self, puzzle: Puzzle, step: Step) {
   match step {
     :write(change) => trail.add(change) catch _ {}
     :undo => trail.undo()
+    :retract(Retraction { at, change }) => if trail.changes.get(at) == change {
+      trail = trail.without(at) catch _ { trail }
+    }
     :start_again => trail = Trail(puzzle.start())
   }
 

@@ -65,3 +65,51 @@ test "the contents have the chapters, and in order the appendices with changes o
   expect progress.listed_parts().map(part => part.heading())[7..]
     == ["Chapter VIII", "Appendix 1", "Appendix 300"]
 }
+
+fn retract(edit progress: Progress, at: Int) {
+  progress.take_step(first, :retract(Retraction { at, change: progress.changes_in(first)[at] }))
+}
+
+test "a retraction that wins is scored by the changes that are left, and none worsens a score" {
+  var progress = Progress()
+  write(edit progress, "6 Across", "DART")
+  route = first.open().puzzle.route.changes
+  for change in route { progress.take_step(first, :write(change)) }
+  expect standing(progress) == (4, some(4))
+  retract(edit progress, 0)
+  expect progress.changes_in(first) == route and progress.best_in(first) == 3
+  retract(edit progress, 2)
+  expect standing(progress) == (2, some(3))
+}
+
+test "retracting a change that a later one depends on saves nothing new" {
+  var progress = Progress()
+  write(edit progress, "2 Down", "EYE")
+  write(edit progress, "2 Down", "EWE")
+  write(edit progress, "6 Across", "DART")
+  before = copy progress
+  retract(edit progress, 0)
+  expect progress == before
+}
+
+test "nor does retracting a change that isn't where it was" {
+  var progress = Progress()
+  write(edit progress, "2 Down", "EYE")
+  write(edit progress, "6 Across", "DART")
+  before = copy progress
+  stale = Retraction { at: each(-1, 1, 2), change: before.changes_in(first)[0] }
+  progress.take_step(first, :retract(stale))
+  expect progress == before
+}
+
+test "retracting the last change saves just what Undo does" {
+  var progress = Progress()
+  for change in first.open().puzzle.route.changes[..each(1..=3)] {
+    progress.take_step(first, :write(change))
+  }
+
+  var undone = copy progress
+  undone.take_step(first, :undo)
+  retract(edit progress, progress.changes_in(first).size - 1)
+  expect progress == undone
+}
