@@ -1,5 +1,6 @@
 // The desk, where the book lies open beside the crossword that it's about.
 import ./aim { Aim }
+import ./attempts { Retraction }
 import ./board { Evidence }
 import ./book_page { BookPage }
 import ./chapters { Chapter }
@@ -23,6 +24,7 @@ pub view Desk(
   trail: Trail,
   on.write: Entry,
   on.undo,
+  on.retract: Retraction,
   on.start_again,
   on.publish,
 ) {
@@ -181,6 +183,7 @@ pub view Desk(
           puzzle={chapter.puzzle}
           trail={trail}
           on.undo={on.undo()}
+          on.retract={on.retract(value)}
           on.start_again={on.start_again()}
           on.publish={on.publish()}
         />

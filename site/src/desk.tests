@@ -24,7 +24,7 @@ test "on a touch screen a first tap pencils a word and shows its forecast, and a
   tab.tap(row("GEL"))
   expect saved(tab) is none and tab.texts(css(".pencil")) == ["G"]
   tab.tap(row("GEL"))
-  expect tab.texts(css(".ledger li")) == ["EEL GEL 8 Across"]
+  expect tab.texts(css(".ledger .change")) == ["EEL GEL 8 Across"]
 }
 
 test "Write writes the word that was tapped, and the list keeps still when it appears" {
@@ -36,7 +36,7 @@ test "Write writes the word that was tapped, and the list keeps still when it ap
   tab.tap(row("AIL"))
   expect tab.bounding_box(row("ADD")) == place
   tab.tap("Write")
-  expect tab.texts(css(".ledger li")) == ["EEL AIL 8 Across"]
+  expect tab.texts(css(".ledger .change")) == ["EEL AIL 8 Across"]
 }
 
 test "a tap writes no word that isn't showing in pencil, and a mouse still writes at once" {
@@ -49,7 +49,7 @@ test "a tap writes no word that isn't showing in pencil, and a mouse still write
   tab.tap(row("AIL"))
   expect saved(tab) is none and tab.texts(css(".pencil")) == ["A", "I"]
   tab.click(row("ALL"))
-  expect tab.texts(css(".ledger li")) == ["EEL ALL 8 Across"]
+  expect tab.texts(css(".ledger .change")) == ["EEL ALL 8 Across"]
 }
 
 test "a blocked word that's tapped is pencilled and refused, and has no Write" {

@@ -113,7 +113,7 @@ test "a game that the first edition saved is picked up where it was left" with t
   tab = open_tab("/")
   tab.store(:local, "the-book-is-never-wrong", saved_game)
   tab.reload()
-  expect tab.texts(css(".ledger li")) == ["GORSE PANSY 1 Down"]
+  expect tab.texts(css(".ledger .change")) == ["GORSE PANSY 1 Down"]
   tab.click("Contents")
   expect tab.texts(css(".standing"))[0] == "★ 3 footnotes"
 }

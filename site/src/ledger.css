@@ -5,6 +5,7 @@
   min-height: 0;
   padding: 0.7rem 0.9rem 0.9rem;
   outline: none;
+  touch-action: manipulation;
   background: #fffdf7;
   box-shadow: var(--lifted);
 }
@@ -25,9 +26,18 @@ p { margin: 0 }
 /* A reversed column starts out scrolled to its end, where the latest change is. */
 .scroller { display: flex; flex-direction: column-reverse; max-height: 16rem; overflow-y: auto }
 ol { margin: 0; padding-left: 1.7rem }
-li { margin: 0; padding: 0.15rem 0; border-bottom: 1px solid #d5e4ef; font-style: italic; color: var(--blue-ink) }
+li { margin: 0; padding: 0; border-bottom: 1px solid #d5e4ef; font-style: italic; color: var(--blue-ink) }
 li::marker, del, small { font-style: normal; color: var(--faded-ink) }
 del { text-decoration-color: var(--red-ink) }
-small { float: right }
+
+.line { display: flex; align-items: baseline; gap: 0.3rem }
+.change { display: flex; flex: 1; flex-wrap: wrap; align-items: baseline; justify-content: space-between; gap: 0 0.4rem }
+
+/* Its focus ring is drawn inside it, where the scroller can't cut it off. */
+.line button { flex: none; padding: 0.25rem 0.3rem; font-size: 0.85rem; font-style: normal; outline-offset: -2px }
 
 footer { display: flex; flex-wrap: wrap; gap: 0.4rem }
+
+@media (pointer: coarse) {
+  .line button { padding-block: 0.55rem }
+}

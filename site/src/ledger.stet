@@ -1,10 +1,23 @@
 // The note on which the changes so far are listed, with the buttons that take them back.
 import icons { Icon }
+import ./attempts { Retraction }
 import ./footnotes { footnotes }
 import ./puzzle { Puzzle, agrees }
 import ./trail { Trail }
 
-pub view Ledger(puzzle: Puzzle, trail: Trail, on.undo, on.start_again, on.publish) {
+pub view Ledger(
+  puzzle: Puzzle,
+  trail: Trail,
+  on.undo,
+  on.retract: Retraction,
+  on.start_again,
+  on.publish,
+) {
+  fn retract(retraction: Retraction) {
+    Window.focus("ledger")
+    on.retract(retraction)
+  }
+
   <section id="ledger" class="ledger" aria-label="Changes" tabindex="-1">
     <header>
       <h2>{trail.changes.size.with_noun("change", "changes")}</h2>
@@ -23,11 +36,27 @@ pub view Ledger(puzzle: Puzzle, trail: Trail, on.undo, on.start_again, on.publis
     } else {
       <div class="scroller">
         <ol>
-          for i, note in footnotes(trail) key i {
+          // A retraction gives every line a new button, since Stet only drops the rest of a double
+          // click or tap if it lands on another control.
+          for i, note in footnotes(trail) key (i, trail.changes.size) {
+            place = trail.start().shape.name_of(note.change.slot)
             <li>
-              <del>{note.was}</del>
-              " {note.change.word}"
-              <small>{trail.start().shape.name_of(note.change.slot)}</small>
+              <div class="line">
+                <span class="change">
+                  <span><del>{note.was}</del>" {note.change.word}"</span>
+                  " "
+                  <small>{place}</small>
+                </span>
+                <button
+                  class="link"
+                  aria-label="Retract change {i + 1}, {note.change.word} at {place}"
+                  on.click={retract(Retraction { at: i, change: note.change })}
+                  // Otherwise the rest of a double click would leave the focus here.
+                  on.mousedown={event.prevent_default()}
+                >
+                  "Retract"
+                </button>
+              </div>
             </li>
           }
         </ol>

@@ -49,7 +49,7 @@ test "the card turns to each crossing and then back to the aim, and each step is
   expect tab.texts(css(".pencil")).join("") == "BROT" and tab.count(css(".forecast")) > 0
   tab.press("enter")
   expect has_words(tab, ["BROTHER", "SLAB", "NOVEL"])
-  expect tab.texts(css(".ledger li"))
+  expect tab.texts(css(".ledger .change"))
     == ["SHIP SLAP 1 Down", "LAPEL NAVEL 4 Down", "POACHER BROTHER 5 Across"]
   tab.click("Undo")
   expect has_words(tab, ["POACHER", "SLAP", "NAVEL"])
@@ -88,7 +88,7 @@ test "a legal word that isn't a step is written, and drops the aim" {
     and offered(tab) == "BASE"
   tab.type("Letters or a word", "case")
   tab.press("enter")
-  expect tab.texts(css(".ledger li")) == ["HAZE CASE 1 Across"] and card(tab) == ""
+  expect tab.texts(css(".ledger .change")) == ["HAZE CASE 1 Across"] and card(tab) == ""
   tab.click("3 Across, BLUES")
   expect card(tab) == "3 Across: instead of BLUES"
 }

@@ -1,6 +1,6 @@
 // What the player has done in each part of the book, which is kept in the browser.
 import storage
-import ./attempts { Progress, Step }
+import ./attempts { Progress, Retraction, Step }
 import ./contents { Part }
 import ./grid { Entry }
 
@@ -17,6 +17,8 @@ pub fn last_played() -> Part { @saved.value.last_part() }
 pub fn write(part: Part, change: Entry) { save(part, :write(change)) }
 
 pub fn undo(part: Part) { save(part, :undo) }
+
+pub fn retract(part: Part, retraction: Retraction) { save(part, :retract(retraction)) }
 
 pub fn start_again(part: Part) { save(part, :start_again) }
 

@@ -1,5 +1,6 @@
 // One part of the book being played.
 import widgets/dialog
+import ./attempts { Retraction }
 import ./contents { Part }
 import ./desk { Desk }
 import ./grid { Entry }
@@ -22,6 +23,11 @@ pub view Study(part: Part) {
 
   fn write(change: Entry) {
     progress.write(part, change)
+    if @is_won { @stage = :pausing }
+  }
+
+  fn retract(retraction: Retraction) {
+    progress.retract(part, retraction)
     if @is_won { @stage = :pausing }
   }
 
@@ -74,6 +80,7 @@ pub view Study(part: Part) {
         trail={@trail}
         on.write={write(value)}
         on.undo={progress.undo(part)}
+        on.retract={retract(value)}
         on.start_again={start_again()}
         on.publish={publish()}
       />

@@ -14,7 +14,7 @@ test "changes are listed, and Undo takes back the last with its knock-ons" {
   write(tab, "2 Down, EWE", "eye")
   write(tab, "3 Across, BLUES", "wheel")
   expect tab.texts(css(".ledger h2")) == ["2 changes"]
-  expect tab.texts(css(".ledger li")) == ["EWE EYE 2 Down", "BLUES WHEEL 3 Across"]
+  expect tab.texts(css(".ledger .change")) == ["EWE EYE 2 Down", "BLUES WHEEL 3 Across"]
   expect verdicts(tab) == "False True True"
   tab.click("Undo")
   expect letters(tab) == "HAZEOYBLUESIODOLT" and verdicts(tab) == "False True False"
