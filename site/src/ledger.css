@@ -35,6 +35,7 @@ del { text-decoration-color: var(--red-ink) }
 
 /* Its focus ring is drawn inside it, where the scroller can't cut it off. */
 .line button { flex: none; padding: 0.25rem 0.3rem; font-size: 0.85rem; font-style: normal; outline-offset: -2px }
+.objection { padding-bottom: 0.3rem; font-size: 0.88rem; font-style: normal; line-height: 1.25; color: var(--red-ink) }
 
 footer { display: flex; flex-wrap: wrap; gap: 0.4rem }
 

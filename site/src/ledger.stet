@@ -2,8 +2,13 @@
 import icons { Icon }
 import ./attempts { Retraction }
 import ./footnotes { footnotes }
+import ./grid { Entry }
 import ./puzzle { Puzzle, agrees }
 import ./trail { Trail }
+import ./wording
+
+// Why the change `at` can't be retracted, which only holds while these are the `changes`.
+data Objection { changes: List<Entry>, at: Int, text: Text }
 
 pub view Ledger(
   puzzle: Puzzle,
@@ -13,9 +18,19 @@ pub view Ledger(
   on.start_again,
   on.publish,
 ) {
-  fn retract(retraction: Retraction) {
+  var objection: Objection? = none
+
+  fn retract(at: Int) {
+    _ = trail.without(at) catch dependent {
+      text = wording.objection_to_retracting(trail, at, dependent)
+      @objection = Objection { changes: trail.changes, at, text }
+      Window.scroll_into_view("change-{at}")
+      return
+    }
+
+    @objection = none
     Window.focus("ledger")
-    on.retract(retraction)
+    on.retract(Retraction { at, change: trail.changes[at] })
   }
 
   <section id="ledger" class="ledger" aria-label="Changes" tabindex="-1">
@@ -40,7 +55,7 @@ pub view Ledger(
           // click or tap if it lands on another control.
           for i, note in footnotes(trail) key (i, trail.changes.size) {
             place = trail.start().shape.name_of(note.change.slot)
-            <li>
+            <li id="change-{i}">
               <div class="line">
                 <span class="change">
                   <span><del>{note.was}</del>" {note.change.word}"</span>
@@ -50,13 +65,16 @@ pub view Ledger(
                 <button
                   class="link"
                   aria-label="Retract change {i + 1}, {note.change.word} at {place}"
-                  on.click={retract(Retraction { at: i, change: note.change })}
+                  on.click={retract(i)}
                   // Otherwise the rest of a double click would leave the focus here.
                   on.mousedown={event.prevent_default()}
                 >
                   "Retract"
                 </button>
               </div>
+              if @objection is some(shown) and shown.at == i and shown.changes == trail.changes {
+                <p class="objection" role="alert">{shown.text}</p>
+              }
             </li>
           }
         </ol>

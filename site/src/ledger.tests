@@ -1,5 +1,10 @@
+import json
+import random
 import test_tabs { BrowserTab, css, open_tab, role, wait }
+import ./contents { Part }
+import ./grid { Entry }
 import ./playing { letters, open_phone, saved, verdicts, write }
+import ./samples { entry_in, random_game }
 
 with test_tabs
 
@@ -10,6 +15,8 @@ const cab_and_bill: List<Text> = ["SAW CAB 1 Across", "MALT BILL 3 Across"]
 fn lines(tab: BrowserTab) -> List<Text> { tab.texts(css(".ledger .change")) }
 
 fn written(tab: BrowserTab) -> Text { lines(tab).map(line => line.words().list()[1]).join(" ") }
+
+fn retract_button(at: Int) -> Text { css(".ledger li:nth-child({at + 1}) button") }
 
 fn words(tab: BrowserTab) -> Text { tab.texts(css(".clue b")).join(" ") }
 
@@ -157,7 +164,7 @@ test "so does a double tap on a phone, and a later tap retracts the next" {
   double_tap(tab, button)
   expect written(tab) == left and tab.is_focused(css(".ledger"))
   wait(1s)
-  tab.tap(css(".ledger li:first-child button"))
+  tab.tap(retract_button(0))
   expect written(tab) == left.words().list()[1] and not tab.overflows_horizontally(css("html"))
 }
 
@@ -196,4 +203,102 @@ test "two tabs that retract the same change at once take back only that one" {
   tab.store(:local, "the-book-is-never-wrong", saved(other), is_heard: false)
   tab.click(retract_owl)
   expect lines(tab) == cab_and_bill and saved(tab) == saved(other)
+}
+
+test "a change that a later one depends on stays, with all the others, and the note says why" {
+  (first, second, objection) = each(
+    (
+      ("8 Across, EEL", "OWL"),
+      ("6 Down, REEL", "ROSE"),
+      "OWL has to stay. Without it, change 3, ROSE at 6 Down, would spoil 8 Across.",
+    ),
+    (
+      ("6 Down, REEL", "RAIL"),
+      ("7 Across, WREN", "REEL"),
+      "RAIL has to stay. Without it, change 3, REEL at 7 Across, would put REEL in the grid twice.",
+    ),
+    (
+      ("8 Across, EEL", "OWL"),
+      ("8 Across, OWL", "EEL"),
+      "OWL has to stay. Without it, change 3, EEL at 8 Across, would change nothing.",
+    ),
+  )
+
+  tab = open_tab(chapter_five)
+  for (clue, word) in [first, ("1 Across, SAW", "CAB"), second, ("3 Across, MALT", "BILL")] {
+    write(tab, clue, word)
+  }
+
+  before = (letters(tab), lines(tab), saved(tab))
+  tab.press_in(retract_button(0), "enter")
+  expect tab.texts(css("li:first-child [role=alert]")) == [objection]
+  expect (letters(tab), lines(tab), saved(tab)) == before and tab.is_focused(retract_button(0))
+
+  // Once the later change has gone, so can the first.
+  tab.click(retract_button(2))
+  expect tab.count(role(:alert)) == 0
+  tab.click(retract_button(0))
+  expect lines(tab) == cab_and_bill
+}
+
+test "the objection goes when the changes do, and a refusal doesn't publish a win" {
+  tab = open_tab(chapter_five)
+  write_the_four(tab)
+  write(tab, "8 Across, EEL", "owl")
+  write(tab, "8 Across, OWL", "eel")
+  tab.click("Publish")
+  tab.click("Back to the desk")
+  tab.click(retract_button(4))
+  wait(3s)
+  expect tab.count(role(:alert)) == 1 and lines(tab).size == 6
+  tab.click("Undo")
+  expect tab.count(role(:alert)) == 0
+}
+
+// Opens a part as if these changes had been played in it.
+fn open_game(tab: BrowserTab, part: Part, changes: [Entry]) {
+  game = `{"attempts":{"` + part.key() + `":{"changes":` + json.encode(changes) + "}}}"
+  tab.store(:local, "the-book-is-never-wrong", game)
+  tab.visit("/?part={part.key()}")
+}
+
+test "in any game a retraction shows what the other changes alone do, or leaves everything" {
+  set_time_limit(120s)
+  seed = u16(each(0..8))
+  part = Part.chapter(1 + seed)
+  var changes = copy random_game(seed).changes, rng = random.new(seed)
+  (tab, other) = (open_tab("/"), open_tab("/", browser: "other"))
+  open_game(tab, part, changes)
+  for _ in 0..6 {
+    at = rng.below(changes.size)
+    remaining = changes[..at] + changes[at + 1..]
+    open_game(other, part, remaining)
+    before = (letters(tab), lines(tab), saved(tab))
+    tab.click(retract_button(at))
+    if lines(other).size == remaining.size {
+      expect tab.screen() == other.screen()
+      changes = remaining
+    } else {
+      expect (letters(tab), lines(tab), saved(tab)) == before
+      expect tab.has_text(role(:alert), "Without it, change {lines(other).size + 2}, ")
+    }
+  }
+}
+
+test "in a long list on a phone, an objection is in view and a retraction keeps its place" {
+  set_time_limit(120s)
+  start = Part.chapter(5).open().puzzle.start()
+  to_and_fro = List.filled_by(30, at => entry_in(start, "8 Across", ["OWL", "EEL"][at % 2]))
+  tab = open_phone("/", width: 320, height: 568)
+  open_game(tab, :chapter(5), [entry_in(start, "1 Across", "CAB")] + to_and_fro)
+  tab.focus(retract_button(1))
+  double_tap(tab, retract_button(1))
+  wait(1s)
+  (alert, list) = (tab.bounding_box(role(:alert)), tab.bounding_box(css(".ledger .scroller")))
+  expect lines(tab).size == 31 and alert.y >= max(list.y, 0.0)
+  expect alert.y + alert.height <= min(list.y + list.height, 568.0)
+  tab.tap(retract_button(0))
+  wait(1s)
+  expect lines(tab).size == 30
+    and tab.bounding_box(retract_button(0)).overlaps(tab.bounding_box(css(".ledger .scroller")))
 }

@@ -3,6 +3,7 @@ import ./grid { Entry, Grid, Refusal }
 import ./lexicon { Tag }
 import ./shape { Shape }
 import ./statement { Finding, Statement, is_longest }
+import ./trail { Dependent, Trail }
 
 // A claim, as the historian printed it.
 pub fn sentence(statement: Statement, shape: Shape) -> Text {
@@ -112,6 +113,23 @@ pub fn objection(refusal: Refusal, change: Entry, shape: Shape) -> Text {
       "{change.word} would spoil {series(entries.map(entry => "{entry.word} at {shape.name_of(entry.slot)}"))}."
     }
   }
+}
+
+// Why the change at `retracted` can't be taken back. A spoiled crossing is named by its place
+// alone, since the word that would have been there may never have been in the grid.
+pub fn objection_to_retracting(trail: Trail, retracted: Int, dependent: Dependent) -> Text {
+  shape = trail.start().shape
+  later = trail.changes[dependent.at]
+  outcome = match dependent.refusal {
+    :spoils(entries) => "spoil {series(entries.map(entry => shape.name_of(entry.slot)))}"
+    :repeated(word) => "put {word} in the grid twice"
+    :unchanged => "change nothing"
+    :no_such_slot | :not_plain | :wrong_length | :unlisted =>
+      panic("a word that was written once is listed, and fits its slot")
+  }
+
+  culprit = "change {dependent.at + 1}, {later.word} at {shape.name_of(later.slot)}"
+  "{trail.changes[retracted].word} has to stay. Without it, {culprit}, would {outcome}."
 }
 
 const small_numbers: List<Str> = [
