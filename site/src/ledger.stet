@@ -24,6 +24,7 @@ pub view Ledger(
     _ = trail.without(at) catch dependent {
       text = wording.objection_to_retracting(trail, at, dependent)
       @objection = Objection { changes: trail.changes, at, text }
+      Window.focus("retract-{at}")
       Window.scroll_into_view("change-{at}")
       return
     }
@@ -63,6 +64,7 @@ pub view Ledger(
                   <small>{place}</small>
                 </span>
                 <button
+                  id="retract-{i}"
                   class="link"
                   aria-label="Retract change {i + 1}, {note.change.word} at {place}"
                   on.click={retract(i)}

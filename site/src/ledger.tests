@@ -251,6 +251,7 @@ test "the objection goes when the changes do, and a refusal doesn't publish a wi
   tab.click(retract_button(4))
   wait(3s)
   expect tab.count(role(:alert)) == 1 and lines(tab).size == 6
+  expect tab.is_focused(retract_button(4))
   tab.click("Undo")
   expect tab.count(role(:alert)) == 0
 }
