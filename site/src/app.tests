@@ -123,3 +123,12 @@ test "and what spoiling a crossing means" {
     "A word spoils a crossing if it would turn the other word into something that is not listed.",
   )
 }
+
+test "and that a change can be retracted" {
+  tab = open_tab("/")
+  tab.click("How to play")
+  expect tab.has_text(
+    role(:dialog),
+    "Retract takes back any one change that no later one depends on.",
+  )
+}

@@ -27,6 +27,7 @@ pub view Preface(on.close) {
       </li>
       <li>
         <b>"Make every claim true at once."</b>" Each change costs a footnote, unless you undo it."
+        " Retract takes back any one change that no later one depends on."
       </li>
     </ol>
     <h3 class="small-caps">"Work it out in pencil"</h3>
