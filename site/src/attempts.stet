@@ -3,7 +3,7 @@ import json { Json }
 import ./contents { Part, all_parts }
 import ./grid { Entry, Grid, is_change }
 import ./puzzle { Puzzle, Win }
-import ./trail { Trail }
+import ./trail { Trail, replay_restores }
 
 // A change to take back, and where it stood in the list. It has both, since another tab may have
 // altered the list by the time that it's saved.
@@ -56,6 +56,27 @@ pub fn Progress.take_step(edit self, part: Part, step: Step) {
     :start_again => @changes_in(part).is_empty()
   }
 
+  // A retraction goes through whenever the remaining changes could have been made.
+  claim if step is :retract(Retraction { at, change }) and kept.changes.get(at) == change {
+    every other: Trail {
+      if other.start() == kept.start()
+          and other.changes == kept.changes[..at] + kept.changes[at + 1..] {
+        @changes_in(part) == other.changes
+      }
+    }
+  }
+
+  // Retracting one change never costs another.
+  claim if step is :retract(retraction) {
+    @changes_in(part).size >= kept.changes.size - 1
+      and every at, change in kept.changes { at == retraction.at or @changes_in(part).has(change) }
+  }
+
+  // Nor does a reload, after any step.
+  claim if Trail.replay(kept.start(), @changes_in(part)) returns reloaded {
+    reloaded.changes == @changes_in(part)
+  }
+
   // Playing one part never disturbs another.
   claim every other: Part {
     other == part
@@ -95,6 +116,7 @@ fn Attempt.take_step(edit self, puzzle: Puzzle, step: Step) {
     :start_again => trail = Trail(puzzle.start())
   }
 
+  proof replay_restores(trail)
   @changes = trail.changes
   if Win.of(puzzle, trail) is some(win) {
     @best = min(win.trail.changes.size, @best else Int.max_value())

@@ -1,5 +1,5 @@
 // A crossword's history: the grid as it was found, and as it stood after each change.
-import ./grid { Entry, Grid, Refusal, is_alike, is_change, same_change }
+import ./grid { Entry, Grid, Refusal, is_alike, is_change, is_legal, same_change }
 
 pub type Trail { pub readonly grids: List<Grid>, pub readonly changes: List<Entry> }
   // Each grid comes from the one before it by a legal change.
@@ -61,10 +61,40 @@ pub data Dependent { at: Int, refusal: Refusal }
 // so this fails at the first that would no longer be legal.
 pub fn Trail.without(self, retracted: Int) -> Trail fails Dependent {
   require 0 <= retracted < @changes.size
+  spec remaining = @changes[..retracted] + @changes[retracted + 1..]
+  claim if succeeds {
+    identical(result.start(), @start()) and result.changes == remaining
+  }
+
+  // It's never refused if the remaining changes could have been made.
+  claim every other: Trail {
+    if other.start() == @start() and other.changes == remaining { succeeds }
+  }
+
+  // The change that it blames is a later one, and the first that couldn't be made.
+  claim if fails Dependent { at, .. } {
+    retracted < at < @changes.size and any before: Trail {
+      identical(before.start(), @start())
+        and before.changes == remaining[..at - 1]
+        and not is_legal(before.latest(), @changes[at])
+    }
+  }
 
   var trail = Trail(@start())
   for at, change in @changes {
+    invariant identical(trail.start(), @start())
+    invariant trail.changes == remaining[..if at <= retracted { at } else { at - 1 }]
+
     if at == retracted { continue }
+    prove if at < retracted { is_legal(trail.latest(), change) } by { can_follow(self, trail) }
+    prove every other: Trail {
+      if other.start() == @start() and other.changes == remaining {
+        is_legal(trail.latest(), change)
+      }
+    } by {
+      can_follow(other, trail)
+    }
+
     trail.add(change) catch refusal { fail Dependent { at, refusal } }
   }
 
@@ -79,12 +109,20 @@ pub proof fn replay_restores(played: Trail) {
   claim is_alike(restored.latest(), played.latest())
 
   keep_step(played, restored, restored.changes.size)
-  if restored.changes.size < played.changes.size {
-    spec at = restored.changes.size
-    prove is_change(restored.latest(), played.changes[at], played.grids[at + 1]) by {
-      same_change(played.grids[at], restored.latest(), played.changes[at], played.grids[at + 1])
-    }
-  }
+  if restored.changes.size < played.changes.size { can_follow(played, restored) }
+}
+
+// A history that has made the first few changes of another can make its next.
+proof fn can_follow(ahead: Trail, behind: Trail) {
+  spec at = behind.changes.size
+
+  require ahead.start() == behind.start()
+  require at < ahead.changes.size and behind.changes == ahead.changes[..at]
+
+  claim is_change(behind.latest(), ahead.changes[at], ahead.grids[at + 1])
+
+  keep_step(ahead, behind, at)
+  same_change(ahead.grids[at], behind.latest(), ahead.changes[at], ahead.grids[at + 1])
 }
 
 // Two histories that begin with the same grid and the same changes have the same letters.
