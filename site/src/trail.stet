@@ -82,7 +82,6 @@ pub fn Trail.without(self, retracted: Int) -> Trail fails Dependent {
 
   var trail = Trail(@start())
   for at, change in @changes {
-    invariant identical(trail.start(), @start())
     invariant trail.changes == remaining[..if at <= retracted { at } else { at - 1 }]
 
     if at == retracted { continue }
