@@ -1,5 +1,6 @@
 // Which word has the pencil, as the player turns from the mouse to the wheel and the keys.
-import test_tabs { BrowserTab, css, open_tab, wait }
+import random
+import test_tabs { BrowserTab, css, open_tab, role, wait }
 import ./playing { as_drawn, forecasts, row, write }
 import ./shape { Slot }
 
@@ -14,7 +15,7 @@ fn middle_of(tab: BrowserTab, target: Str) -> F64 {
   box.y + box.height / 2.0
 }
 
-// The mouse rests at the middle of the list while the wheel turns.
+// Turns the wheel until the word is at the middle of the list. The mouse doesn't move.
 fn wheel_to(tab: BrowserTab, word: Str) {
   tab.scroll_by(css(".offers"), 0.0, middle_of(tab, row(word)) - middle_of(tab, css(".offers")))
   wait(1s)
@@ -53,4 +54,96 @@ test "a word that the keys reach stays pencilled, though the list scrolls under 
   expect middle_of(tab, row("AIL")) < rested and as_drawn(tab, bottom_right) == "ELF"
   tab.press("enter")
   expect tab.texts(css(".ledger .change")) == ["EEL ELF 8 Across"]
+}
+
+// A blocked word is pencilled with question marks, and this takes them for its letters.
+fn filled_in(drawn: Str, word: Str) -> Text {
+  List.filled_by(drawn.size, at => if drawn[at] == '?' { word[at] } else { drawn[at] }).utf8_lossy()
+}
+
+// The word that a click would write. A heading in the list has none.
+fn under_mouse(tab: BrowserTab) -> Text? { tab.texts(css(".offer:hover b")).first() }
+
+type Turn = nudge_mouse | turn_wheel | page_list | press_arrow | press_claim
+
+test "the pencil is on the word that the player last turned to, however they did" {
+  set_time_limit(120s)
+  (width, height) = each((1366, 768), (800, 900))
+  var rng = random.new(width), nudge = 0.0
+  tab = open_tab("/?part=chapter-5")
+  tab.resize(width, height)
+  tab.click("8 Across, EEL")
+  tab.hover(css(".offers"))
+  for step in 0..40 {
+    how = rng.choice(Turn.all) else panic("there are turns")
+    list = tab.bounding_box(css(".offers"))
+    is_down = step < 10 or rng.below(3) > 0
+    match how {
+      :nudge_mouse => {
+        nudge = 4.0 - nudge
+        tab.point_at(css(".offers"), 40.0 + nudge, list.height / 2.0)
+      }
+      :turn_wheel => {
+        distance = if rng.below(2) == 0 { 3.0 } else { 120.0 }
+        tab.scroll_by(css(".offers"), 0.0, if is_down { distance } else { -distance })
+      }
+      :page_list => tab.press_in(css(".offers"), if is_down { "pagedown" } else { "pageup" })
+      :press_arrow => tab.press_in("Letters or a word", if is_down { "down" } else { "up" })
+      :press_claim => tab.press_in(css("#claim-0 button"), "enter")
+    }
+
+    wait(500ms)
+    keyed = tab.texts(css(`.browsing [aria-selected="true"] b`)).first() else "EEL"
+    word = match how {
+      :press_arrow => keyed
+      :press_claim => "EEL"
+      else => under_mouse(tab) else keyed
+    }
+
+    drawn = as_drawn(tab, bottom_right)
+    expect "{step} {how} {filled_in(drawn, word)}" == "{step} {how} {word}"
+  }
+}
+
+test "a word that the page scrolls under the mouse is pencilled too" {
+  set_time_limit(120s)
+  tab = open_tab("/?part=chapter-5")
+  tab.resize(1366, 400)
+  tab.click("8 Across, EEL")
+  tab.scroll_by(css(".search"), 0.0, -400.0)
+  wait(1s)
+  tab.hover(css(".search"))
+  tab.scroll_by(css(".search"), 0.0, 100.0)
+  wait(1s)
+  expect under_mouse(tab) == as_drawn(tab, bottom_right)
+}
+
+test "turning back to a word from a claim pencils it again, though the card was on it all along" {
+  tab = open_tab("/?part=chapter-5")
+  write(tab, "5 Across, POACHER", "teacher")
+  tab.click("Make room")
+  tab.click(row(tab.texts(css(".offer b"))[0]))
+  tab.click(css("#claim-0 button"))
+  expect tab.count(css(".pencil")) == 0
+  tab.hover(row("TEACHER"))
+  expect tab.texts(css(".pencil")) == ["T", "E"]
+
+  // There's one match, so neither typing on nor an arrow reaches another word.
+  tab.type("Letters or a word", "teach")
+  for key in ["e", "down"] {
+    tab.hover(css("#claim-{if key == "e" { 1 } else { 2 }} button"))
+    expect tab.count(css(".pencil")) == 0
+    tab.press(key)
+    expect tab.texts(css(".pencil")) == ["T", "E"]
+  }
+}
+
+test "a blocked word that's clicked is still under the mouse once it's been refused" {
+  set_time_limit(120s)
+  word = each("FEATHER", "BROTHER")
+  tab = open_tab("/?part=chapter-5")
+  tab.click("5 Across, POACHER")
+  place = tab.bounding_box(row(word))
+  tab.click(row(word))
+  expect tab.has_text(role(:alert), word) and tab.bounding_box(row(word)) == place
 }
