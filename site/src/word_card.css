@@ -22,12 +22,21 @@ b { font: 700 1em "Courier New", "Liberation Mono", monospace; letter-spacing: 0
 p { margin: 0; font-size: 0.88rem }
 .aim { padding: 0.35rem 0.9rem 0; color: var(--blue-ink) }
 
-.refusal, .summary { display: flex; flex: none; align-items: center; gap: 0.5rem; padding: 0 0.9rem 0.3rem }
-:is(.refusal, .summary) button { flex: none; height: 1.9rem; min-height: 0 }
-.objection { flex: 1; line-height: 1.25; color: var(--red-ink) }
+/* These lie over one another, and have the height of a button even without one. */
+.notices { display: grid; flex: none; min-height: 2.25rem; padding: 0 0.9rem 0.3rem }
+.notices > * { grid-area: 1 / 1; min-width: 0 }
+.notices button { flex: none; height: 1.9rem; min-height: 0 }
 
-/* It has the height of its button even without one, so that a second tap finds the same word. */
-.summary { min-height: 2.25rem }
+/* The spare width is for a refusal of wider letters. */
+.reserved { padding-right: 1rem; visibility: hidden }
+.reserved::before { content: ""; height: 1.9rem }
+.reserved::after { content: attr(data-longest) }
+.reserved::before, .refusal button { float: right; width: 5.6rem; margin-left: 0.4rem; padding: 0 }
+.reserved, .objection { font-size: 0.85rem; line-height: 1rem }
+.refusal { align-self: center }
+.objection { color: var(--red-ink) }
+
+.summary { display: flex; align-items: center; gap: 0.5rem }
 .summary p { font-style: italic; line-height: 1.1 }
 .tally { flex: 1; color: var(--faded-ink) }
 .winner { font-weight: 700; color: var(--pencil) }

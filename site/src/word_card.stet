@@ -70,6 +70,7 @@ pub view WordCard(
     none
   }
 
+  live longest_objection = longest_objection_to(grid, @offers)
   live possible_aim = if @tried is some(word) { Aim.of(grid, Entry { slot, word }) } else { none }
 
   task show_aim {
@@ -89,7 +90,11 @@ pub view WordCard(
 
   fn try_word(word: Str) {
     change = Entry { slot, word }
-    if objection_to(grid, change) is none { on.write(change) } else { @tried = word }
+    if objection_to(grid, change) is none {
+      on.write(change)
+    } else {
+      (@tried, @held) = (word, none)
+    }
   }
 
   fn pick(offer: Offer) {
@@ -183,23 +188,29 @@ pub view WordCard(
         for subject in lexicon.subjects { <option value={subject.name}>{subject.plural}</option> }
       </select>
     </div>
-    if @objection is some(text) {
-      <div class="refusal">
-        <p class="objection" role="alert">{text}</p>
-        if @possible_aim is some(goal) {
-          <button class="small primary" on.click={on.aim(goal)}>"Make room"</button>
+    // A refusal takes the tally's place, in room that's kept for it, so that the list keeps still.
+    <div class="notices">
+      <div class="reserved" data-longest={@longest_objection}></div>
+      <div class="summary">
+        if @objection is none or would_win {
+          <p class="tally">
+            if @steps is none { {tally(@offers, @search)} } else { {tally_of_steps(@offers.size)} }
+          </p>
+        }
+        <p class="winner" role="status">
+          if would_win { "This would win." }
+        </p>
+        if @can_write_held {
+          <button class="small primary" on.click={write_held()}>"Write"</button>
         }
       </div>
-    }
-    <div class="summary">
-      <p class="tally">
-        if @steps is none { {tally(@offers, @search)} } else { {tally_of_steps(@offers.size)} }
-      </p>
-      <p class="winner" role="status">
-        if would_win { "This would win." }
-      </p>
-      if @can_write_held {
-        <button class="small primary" on.click={write_held()}>"Write"</button>
+      if @objection is some(text) and not would_win {
+        <div class="refusal">
+          if @possible_aim is some(goal) {
+            <button class="small primary" on.click={on.aim(goal)}>"Make room"</button>
+          }
+          <p class="objection" role="alert">{text}</p>
+        </div>
       }
     </div>
     <OfferList
@@ -222,6 +233,13 @@ fn objection_to(grid: Grid, change: Entry) -> Text? {
   }
 
   none
+}
+
+// The refusal that names the most crossings, and the longest of them.
+fn longest_objection_to(grid: Grid, offers: [Offer]) -> Text? {
+  worst =
+    try offers.max_by(offer => (offer.spoiled().size, offer.spoiled().sum(slot => slot.length)))
+  objection_to(grid, worst.change)
 }
 
 fn tally(offers: [Offer], search: Search) -> Text {
