@@ -7,14 +7,15 @@ import ./tags { Tags }
 import ./wording { series }
 
 // `offers` are the list's options, and `held` is a word to keep marked. The list's active word is
-// only marked while `is_browsing`. `on.point` hears which word is under the mouse.
+// only marked while `is_browsing`. `on.hover` hears which word is under the mouse, whichever of
+// the two has moved.
 pub view OfferList(
   list: combobox.choices<Offer>,
   offers: [Offer],
   shape: Shape,
   held: Text?,
   is_browsing: Bool,
-  on.point: Text?,
+  on.hover: Text?,
   ...div,
 ) {
   <div
@@ -23,7 +24,8 @@ pub view OfferList(
     class.browsing={is_browsing}
     role="listbox"
     aria-label="Words"
-    on.pointerleave={on.point(none)}
+    on.pointerover={on.hover(none)}
+    on.pointerleave={on.hover(none)}
     ...
   >
     for at, offer in offers if offer.fits() key offer.change.word {
@@ -33,7 +35,7 @@ pub view OfferList(
         offer={offer}
         shape={shape}
         held={held}
-        on.point={on.point(value)}
+        on.hover={on.hover(value)}
       />
     }
     for at, offer in offers if not offer.fits() key offer.change.word row_height 32 {
@@ -46,7 +48,7 @@ pub view OfferList(
         offer={offer}
         shape={shape}
         held={held}
-        on.point={on.point(value)}
+        on.hover={on.hover(value)}
       />
     }
   </div>
@@ -66,7 +68,7 @@ view OfferRow(
   offer: Offer,
   shape: Shape,
   held: Text?,
-  on.point: Text,
+  on.hover: Text,
 ) {
   <div
     id={list.option_id(at)}
@@ -77,7 +79,10 @@ view OfferRow(
     aria-selected={list.active == at}
     aria-posinset={at + 1}
     aria-setsize={list.listed.size}
-    on.pointermove={if not event.touch { on.point(offer.change.word) }}
+    on.pointerover={
+      event.stop_propagation()
+      if not event.touch { on.hover(offer.change.word) }
+    }
     on.click={list.pick(at)}
   >
     <b>{offer.change.word}</b>

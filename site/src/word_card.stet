@@ -11,6 +11,9 @@ import ./reach { words_within_reach }
 import ./shape { Slot }
 import ./wording
 
+// These scroll the list while it has the focus itself.
+const scrolling_keys: List<Str> = ["ArrowDown", "ArrowUp", "PageDown", "PageUp", "Home", "End", " "]
+
 // `on.pencil` hears which word the player is considering, and `on.write` the one that's chosen.
 // `on.tap` hears of a word that a finger has pencilled. `pencilled` is what the desk shows.
 // `aim` is the word that room is being made for, and `on.aim` hears of a new one.
@@ -32,7 +35,11 @@ pub view WordCard(
 
   // These are only words, since the grid can change while the card is open.
   var tried: Text? = none
-  var pointed: Text? = none
+  var under_mouse: Text? = none
+
+  // Whether the player last used the mouse or scrolled. The keys scroll the list too, and a word
+  // that they bring under a resting mouse isn't pointed at.
+  var is_pointing = false
 
   // A finger can't rest on a word, so the one that it taps is held in pencil. So is an aim, once
   // there's room for it.
@@ -55,6 +62,7 @@ pub view WordCard(
 
   live list = combobox.choices(@offers, mode: :always_open, on.pick: pick(value))
   live active = if @is_browsing and @list.active is some(at) { @offers.get(at) } else { none }
+  live pointed = if @is_pointing { @under_mouse } else { none }
   live considered = if @pointed is none and @active is not none {
     @active
   } else {
@@ -88,6 +96,24 @@ pub view WordCard(
     on.pencil(@considered)
   }
 
+  // Wherever the wheel is turned, it may bring a word under the mouse.
+  task follow_wheel {
+    loop {
+      await Window.wait_for(["wheel"])
+      turn_to_mouse()
+    }
+  }
+
+  // A claim may have taken the word's place in the grid, though the card never left the word.
+  fn pencil_again() {
+    if @considered is not none { on.pencil(@considered) }
+  }
+
+  fn turn_to_mouse() {
+    @is_pointing = true
+    if @pointed is not none { pencil_again() }
+  }
+
   fn try_word(word: Str) {
     change = Entry { slot, word }
     if objection_to(grid, change) is none {
@@ -104,7 +130,7 @@ pub view WordCard(
 
   // A blocked word has no second tap to wait for, so it's refused at once.
   fn hold(offer: Offer) {
-    (@held, @pointed, @is_browsing) = (offer.change.word, none, false)
+    (@held, @is_pointing, @is_browsing) = (offer.change.word, false, false)
     @tried = if offer.fits() { none } else { offer.change.word }
     on.tap(offer)
   }
@@ -114,11 +140,13 @@ pub view WordCard(
   }
 
   fn search_again() {
-    (@tried, @pointed, @held) = (none, none, none)
+    (@tried, @is_pointing, @held) = (none, false, none)
     @list.start_over()
   }
 
-  fn turn_to_field() { (@pointed, @is_browsing) = (none, not @letters.is_blank()) }
+  fn turn_to_field() {
+    (@is_pointing, @is_browsing) = (false, not @letters.is_blank())
+  }
 
   fn press_key(key: KeyEvent) {
     // A step leaves the focus in the next card's field, which would keep Ctrl+Z for itself.
@@ -140,9 +168,10 @@ pub view WordCard(
       return
     }
 
-    (@pointed, @held) = (none, none)
+    (@is_pointing, @held) = (false, none)
     if @is_browsing { _ = @list.press(key) }
     @is_browsing = true
+    pencil_again()
 
     // The row may be too far off to have been drawn.
     if @active is some(offer) and not offer.fits() {
@@ -178,6 +207,7 @@ pub view WordCard(
         on.input={
           search_again()
           turn_to_field()
+          pencil_again()
         }
         on.keydown={press_key(event)}
         on.focus={turn_to_field()}
@@ -219,7 +249,9 @@ pub view WordCard(
       shape={grid.shape}
       held={if @is_browsing { none } else { @held }}
       is_browsing={@is_browsing}
-      on.point={@pointed = value}
+      on.hover={@under_mouse = value}
+      on.pointermove={if not event.touch { turn_to_mouse() }}
+      on.keydown={if scrolling_keys.has(event.key) { turn_to_mouse() }}
       on.pointerdown={@is_touching = event.touch or event.pen}
       // A mouse leaves the focus in the field, and a finger puts the keyboard away.
       on.mousedown={if not @is_touching { event.prevent_default() }}
