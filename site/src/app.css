@@ -1,5 +1,8 @@
 .page { max-width: 83rem; margin: auto; padding: 0 1.5rem 2rem; background: none; color: var(--ink) }
 
+/* The published page and its seal stick out as they arrive, and a phone would widen to hold them. */
+.page:has(:global(.offprint)) { overflow-x: clip }
+
 header { display: flex; align-items: center; gap: 0.5rem; padding: 0.9rem 0 1.3rem }
 hgroup { display: flex; flex: 1; flex-wrap: wrap; align-items: baseline; gap: 0 1rem }
 h1 { font-size: 1.75rem; font-weight: 400; color: var(--gilt); text-shadow: 0 1px 2px #0008 }
