@@ -40,3 +40,40 @@ test "a player who has strayed is told how far to go back" {
   tab.click("Ask for a hint")
   expect heard(tab) == "appalled: That is not how I remember it. Undo your last two changes."
 }
+
+// Writes the word of each hint until there's none, and returns how many changes then stand.
+fn win_by_hints(tab: BrowserTab) -> Int {
+  for _ in 0..5 {
+    tab.click("Ask for a hint")
+    expect heard(tab).starts_with("stern: I remember ")
+    tab.click("Ask for a hint")
+    words = tab.texts(css(".speech p"))[0].replace(".", "").words().map(word => Text(word))
+    write(tab, css(".clue[aria-label^=\"{words[0]} {words[1]},\"]"), words[3])
+    if tab.is_visible("Publish") { return tab.count(css(".ledger .change")) }
+  }
+
+  panic("the hints haven't won")
+}
+
+test "her own words may be written out of turn, and the hints go on to win in par" {
+  set_time_limit(120s)
+  opening: List<(Str, Str)> = each(
+    [("3 Across, MALT", "bill")].list(),
+    [("1 Across, SAW", "cab"), ("7 Across, WREN", "bled")].list(),
+  )
+
+  tab = open_tab("/?part=chapter-5")
+  for (clue, word) in opening { write(tab, clue, word) }
+  expect win_by_hints(tab) == 4
+}
+
+test "a player who strays after one of her words keeps that word" {
+  set_time_limit(120s)
+  tab = open_tab("/?part=chapter-7")
+  write(tab, "7 Across, TREE", "reef")
+  write(tab, css(`.clue[aria-label^="8 Across,"]`), "ark")
+  tab.click("Ask for a hint")
+  expect heard(tab) == "appalled: That is not how I remember it. Undo your last change."
+  tab.click("Undo")
+  expect win_by_hints(tab) <= 5
+}
