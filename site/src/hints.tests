@@ -94,7 +94,15 @@ test "a player who strays is sent back to where they were last on her route, and
       trail.add((rng.choice(strays) else panic("there's no move")).change)
     }
 
-    if hint_for(puzzle, trail) is :undo(count) { expect trail.changes.size - count == made.size }
+    // The first stray may have led to one of her grids, as by writing an old word back.
+    is_hers = on_route.any(other => {
+      Trail.replay(puzzle.start(), other).latest().entries == trail.grids[made.size + 1].entries
+    })
+
+    if hint_for(puzzle, trail) is :undo(count) {
+      expect trail.changes.size - count == if is_hers { made.size + 1 } else { made.size }
+    }
+
     expect agrees(puzzle.book, follow_hints(puzzle, trail).latest())
   }
 }
@@ -108,6 +116,6 @@ test "a detour that ends at one of her grids doesn't have to be undone" {
     expect (hint_for(puzzle, trail) is :write(_)) == (word != "OWL")
   }
 
-  trail.add(entry_in(start, "8 Across", "OWL"))
+  trail.add(entry_in(start, "8 Across", "AIL"))
   expect hint_for(puzzle, trail) == :undo(1)
 }
