@@ -1,5 +1,5 @@
 import test_tabs { BoundingBox, BrowserTab, css, role, wait }
-import ./playing { forecasts, open_phone, row, saved }
+import ./playing { forecasts, open_phone, row, saved, tap_twice }
 
 with test_tabs
 
@@ -83,4 +83,22 @@ test "on any phone a tap shows the first forecast, and the rest can be scrolled 
 
   expect read.size == 7 and forecasts(tab) == shown and shown[0] == "False: The grid has none."
   expect not tab.overflows_horizontally(css("html"))
+}
+
+test "on a tablet that's held sideways, two taps in one place write the word" {
+  set_time_limit(120s)
+  (width, height) = each((1024, 768), (1180, 820))
+  tab = open_phone("/?part=chapter-8", width: width, height: height)
+  tab.tap("2 Across, RAY")
+  tap_twice(tab, "ALL", pause: each(200ms, 700ms))
+  expect tab.texts(css(".ledger .change")) == ["RAY ALL 2 Across"]
+}
+
+test "so they do on a shorter one, far down the list" {
+  set_time_limit(120s)
+  tab = open_phone("/?part=chapter-5", width: 1024, height: 690)
+  tab.tap("8 Across, EEL")
+  tab.scroll_by(css(".offers"), 0.0, tab.bounding_box(row("OWL")).y - 500.0)
+  tap_twice(tab, "OWL")
+  expect tab.texts(css(".ledger .change")) == ["EEL OWL 8 Across"]
 }

@@ -1,6 +1,6 @@
 // Steps and questions that several files' page tests share.
 import random { Rng }
-import test_tabs { BrowserTab, css, open_blank_tab }
+import test_tabs { BrowserTab, css, open_blank_tab, wait }
 import ./shape { Slot }
 
 // The letters that are drawn, row by row.
@@ -72,6 +72,22 @@ pub fn saved(tab: BrowserTab) -> Text? { tab.stored(:local, "the-book-is-never-w
 
 // A word's row on the card.
 pub fn row(word: Str) -> Text { css(".offer b", text: word) }
+
+// Taps a point in the window, whatever is there.
+pub fn tap_at(tab: BrowserTab, x: F64, y: F64) {
+  page = tab.bounding_box(css("html"))
+  tab.finger_down(css("html"), x - page.x, y - page.y)
+  tab.finger_up()
+}
+
+// Taps a word, and then the same place again.
+pub fn tap_twice(tab: BrowserTab, word: Str, pause: Duration = 700ms) {
+  box = tab.bounding_box(row(word))
+  (x, y) = (box.x + box.width / 2.0, box.y + box.height / 2.0)
+  tap_at(tab, x, y)
+  wait(pause)
+  tap_at(tab, x, y)
+}
 
 pub fn open_phone(address: Str, width: Int = 390, height: Int = 844) -> BrowserTab {
   tab = open_blank_tab()
