@@ -1,5 +1,6 @@
+import random
 import test_tabs { BoundingBox, BrowserTab, css, role, wait }
-import ./playing { forecasts, open_phone, row, saved, tap_twice }
+import ./playing { forecasts, open_phone, row, saved, tap_at, tap_twice, write }
 
 with test_tabs
 
@@ -101,4 +102,65 @@ test "so they do on a shorter one, far down the list" {
   tab.scroll_by(css(".offers"), 0.0, tab.bounding_box(row("OWL")).y - 500.0)
   tap_twice(tab, "OWL")
   expect tab.texts(css(".ledger .change")) == ["EEL OWL 8 Across"]
+}
+
+const touch_screens: List<(Int, Int)> = [
+  (320, 568), (544, 320), (768, 1024), (1024, 500), (1024, 690), (1024, 768), (1280, 600),
+]
+
+// Taps a word, and sees that it's marked, and still where it was.
+fn expect_still(tab: BrowserTab, word: Str) {
+  place = tab.bounding_box(row(word))
+  tap_at(tab, place.x + place.width / 2.0, place.y + place.height / 2.0)
+  wait(600ms)
+  expect tab.texts(css(".held b")) == [word] and tab.bounding_box(row(word)) == place
+}
+
+test "no tap moves the word that it lands on, however the page and the list were scrolled" {
+  set_time_limit(120s)
+  (width, height) = touch_screens[each(0..touch_screens.size)]
+  var rng = random.new(width + height), taps = 0
+  tab = open_phone("/?part=chapter-8", width: width, height: height)
+  tab.tap("2 Across, RAY")
+
+  // This lists words that fit, words within reach and other blocked words.
+  tab.type("Subject", "animals")
+  for _ in 0..8 {
+    tab.scroll_by(css("html"), 0.0, F64(rng.below(400) - 200))
+    tab.scroll_by(css(".offers"), 0.0, F64(rng.below(700) - 150))
+    (list, words) = (tab.bounding_box(css(".offers")), tab.texts(css(".offer:not(.held) b")))
+    var in_view = List<Text>()
+    for at, box in tab.bounding_boxes(css(".offer:not(.held) b")) {
+      if max(list.y, 0.0) <= box.y
+          and box.y + box.height <= min(list.y + list.height, F64(height)) {
+        in_view.push(words[at])
+      }
+    }
+
+    expect_still(tab, rng.choice(in_view) else continue)
+    taps += 1
+  }
+
+  expect taps >= 6
+}
+
+test "nor does saying that the word would win, on the narrowest card" {
+  set_time_limit(120s)
+  tab = open_phone("/", width: 544, height: 320)
+  write(tab, "3 Across, BLUES", "wheel")
+  write(tab, "1 Down, HOW", "dew")
+  write(tab, "2 Down, EWE", "ate")
+  tab.tap("Make room")
+  tab.type("Letters or a word", "feta")
+  expect_still(tab, "FETA")
+  expect tab.is_visible("This would win.")
+}
+
+test "a tablet held sideways still brings every claim into view at a tap, where they fit" {
+  set_time_limit(120s)
+  (width, height) = each((1024, 768), (1180, 820))
+  tab = open_phone("/?part=chapter-8", width: width, height: height)
+  tab.tap("2 Across, RAY")
+  expect_still(tab, "ALL")
+  expect tab.bounding_boxes(css(".claim")).all(claim => is_readable(tab, claim, height))
 }
