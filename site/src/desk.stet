@@ -1,4 +1,5 @@
 // The desk, where the book lies open beside the crossword that it's about.
+import page
 import ./aim { Aim }
 import ./attempts { Retraction }
 import ./board { Evidence }
@@ -104,6 +105,20 @@ pub view Desk(
     // A small phone can't show every claim at once.
     if @forecast?.rulings.find_where(ruling => ruling is not none) is some(at) {
       Window.scroll_into_view("claim-{at}")
+    }
+
+    keep_card_still()
+  }
+
+  // A word has to be there for its second tap. The page scrolls as it's next drawn, so this puts it
+  // back if it took the card along.
+  action keep_card_still() {
+    restart if running
+
+    (card, whole) = (page.rect(".index-card"), page.rect("html") else return)
+    await next_draw()
+    if page.rect(".index-card")?.y != card?.y {
+      Window.scroll("html", 0, (-whole.y).round().to_int() else panic("a position is finite"))
     }
   }
 

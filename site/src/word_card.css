@@ -38,5 +38,5 @@ p { margin: 0; font-size: 0.88rem }
 
 .summary { display: flex; align-items: center; gap: 0.5rem }
 .summary p { font-style: italic; line-height: 1.1 }
-.tally { flex: 1; color: var(--faded-ink) }
+.tally { flex: 1; max-height: 2lh; overflow: hidden; color: var(--faded-ink) }
 .winner { font-weight: 700; color: var(--pencil) }
