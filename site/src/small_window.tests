@@ -1,5 +1,5 @@
 // The card in windows as small as zooming, or a phone's split screen, can make them.
-import test_tabs { BrowserTab, css, open_tab, wait }
+import test_tabs { BrowserTab, css, open_tab, role }
 import ./playing { open_phone, row, tap_twice }
 
 with test_tabs
@@ -54,4 +54,51 @@ test "on a phone's split screen, swiping reaches a word, and two taps write it" 
 
   tap_twice(tab, "OWL")
   expect changes(tab) == ["EEL OWL 8 Across"]
+}
+
+// The smallest window, and those on either side of where the card changes its place or its spacing.
+const corners: List<(Int, Int)> = [
+  (320, 220), (320, 500), (320, 561), (543, 220), (544, 220), (544, 320), (544, 545), (992, 220),
+]
+
+// The card's heading and close button are in view, and so is the whole row of the word that the
+// keys have reached.
+fn expect_usable(tab: BrowserTab, height: Int) {
+  for part in [css(".index-card h2"), "Put the card away"] {
+    expect is_in_view(tab, part, css(".index-card"), height)
+  }
+
+  expect is_in_view(tab, css(`[aria-selected="true"]`), css(".offers"), height)
+}
+
+test "at every size down to 320 by 220, the card shows a word, the longest refusal and its button" {
+  set_time_limit(120s)
+  (width, height) = corners[each(0..corners.size)]
+
+  // A touch screen has the larger controls.
+  tab = open_phone("/?part=chapter-5", width: width, height: height)
+  tab.tap("5 Across, POACHER")
+  tab.type("Letters or a word", "brother")
+  tab.press("enter")
+  expect is_in_view(tab, "Make room", css(".index-card"), height)
+  tab.tap("Make room")
+  tab.press_in("Letters or a word", "down")
+  expect_usable(tab, height)
+  tab.tap("Put the card away")
+
+  tab.tap("5 Across, POACHER")
+  tab.type("Letters or a word", "bellows")
+  tab.press("enter")
+  expect tab.texts(role(:alert))[0].split(',').list().size == 3
+  expect is_in_view(tab, role(:alert), css(".index-card"), height)
+  expect_usable(tab, height)
+}
+
+test "the first arrow brings the word that it pencils into view, like any other" {
+  set_time_limit(120s)
+  tab = open_tab("/?part=chapter-5")
+  tab.click("8 Across, EEL")
+  tab.scroll_by(css(".offers"), 0.0, 900.0)
+  tab.press("down")
+  expect_usable(tab, 800)
 }
