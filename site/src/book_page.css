@@ -80,7 +80,7 @@ li:has(.room) + li { border-top: 1px solid #29231c22 }
 
 /* The card lies over the bottom of the window, as desk.css has it. */
 @media (max-width: 62rem) {
-  ol, li { scroll-margin-bottom: 44dvh }
+  ol, li { scroll-margin-bottom: var(--card-height) }
   .claim:has(.room) .sentence { font-size: 0.95rem; line-height: 1.15 }
   .claim:has(.room) :is(.remark, .room) { font-size: 0.85rem; line-height: 1.15 }
 }

@@ -35,7 +35,7 @@ b { font: 700 0.88rem "Helvetica Neue", Arial, "Liberation Sans", sans-serif }
 .puzzle :global(.square:not(.selected):hover .paper) { fill: #faefc2 }
 
 @media (max-width: 62rem) {
-  .puzzle:has(:global(.selected)) { scroll-margin-bottom: 44dvh }
+  .puzzle:has(:global(.selected)) { scroll-margin-bottom: var(--card-height) }
 }
 
 @media (max-width: 42rem) {

@@ -12,10 +12,14 @@
   .side:has(:global(.index-card)) { position: sticky; top: 4.95rem; max-height: calc(100dvh - 7rem) }
 }
 
-/* With less room, the word card lies over the bottom of the window. */
+/* With less room, the word card lies over the bottom of the window, or all of a very short one. */
 @media (max-width: 62rem) {
-  .desk { grid-template-columns: repeat(2, minmax(0, 28rem)); gap: 1.4rem }
-  .desk:has(:global(.index-card)) { padding-bottom: 40dvh }
+  .desk {
+    --card-height: max(44dvh, min(13.75rem, 100dvh));
+    grid-template-columns: repeat(2, minmax(0, 28rem));
+    gap: 1.4rem;
+  }
+  .desk:has(:global(.index-card)) { padding-bottom: calc(var(--card-height) - 4dvh) }
   .side { display: contents }
   .side :global(.historian) { order: -1; grid-column: 1 / -1 }
   .side :global(.index-card) {
@@ -23,7 +27,7 @@
     inset: auto 0 0;
     z-index: 1;
     max-width: 32rem;
-    height: 44dvh;
+    height: var(--card-height);
     margin: auto;
     box-shadow: 0 -4px 24px #000a;
   }

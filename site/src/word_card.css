@@ -40,3 +40,12 @@ p { margin: 0; font-size: 0.88rem }
 .summary p { font-style: italic; line-height: 1.1 }
 .tally { flex: 1; max-height: 2lh; overflow: hidden; color: var(--faded-ink) }
 .winner { font-weight: 700; color: var(--pencil) }
+
+/* A short card saves its height for the words. */
+@media (width < 34rem) and (height <= 35rem), (width <= 62rem) and (height < 20rem) {
+  header { padding-block: 0; border-bottom-width: 1px }
+  h2 { font-size: 0.95rem; line-height: 1.05 }
+  header button, .search > * { height: 1.9rem; min-height: 0; padding-block: 0 }
+  .search { padding-block: 0.2rem }
+  .aim { padding-top: 0.2rem; line-height: 1.1 }
+}

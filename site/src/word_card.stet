@@ -169,7 +169,7 @@ pub view WordCard(
     }
 
     (@is_pointing, @held) = (false, none)
-    if @is_browsing { _ = @list.press(key) }
+    if @is_browsing { _ = @list.press(key) } else { @list.reveal_active() }
     @is_browsing = true
     pencil_again()
 
