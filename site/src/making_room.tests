@@ -175,3 +175,25 @@ test "room can be made by touch" {
   tab.tap("Write")
   expect has_words(tab, ["BROTHER", "SLAB", "NOVEL"])
 }
+
+// The word that a screen reader is given as the field's active option, and those that are selected.
+fn announced(tab: BrowserTab) -> List<Text> {
+  active = tab.attribute("Letters or a word", "aria-activedescendant") else ""
+  tab.texts(css("[id=\"{active}\"] b")) + tab.texts(css(`[aria-selected="true"] b`))
+}
+
+test "a screen reader is given the word that Enter writes, at the aim and after an arrow" {
+  set_time_limit(120s)
+  tab = open_tab("/")
+  take_aim(tab, "1 Down, HOB", "emu")
+  for step in ["base", "amber"] {
+    tab.type("Letters or a word", step)
+    tab.press("enter")
+  }
+
+  expect announced(tab) == ["EMU", "EMU"]
+  if each(false, true) { tab.press("down") }
+  heard = announced(tab)
+  tab.press("enter")
+  expect heard == [heard[0], heard[0]] and tab.is_visible("1 Down, {heard[0]}")
+}
