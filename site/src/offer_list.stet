@@ -6,13 +6,14 @@ import ./shape { Shape }
 import ./tags { Tags }
 import ./wording { series }
 
-// `offers` are the list's options, and `held` is a word to keep marked. The list's active word is
+// `offers` are the list's options, and `held` is a word to keep marked. The `selected` word is
 // only marked while `is_browsing`. `on.hover` hears which word is under the mouse, whichever of
 // the two has moved.
 pub view OfferList(
   list: combobox.choices<Offer>,
   offers: [Offer],
   shape: Shape,
+  selected: Int?,
   held: Text?,
   is_browsing: Bool,
   on.hover: Text?,
@@ -34,6 +35,7 @@ pub view OfferList(
         at={at}
         offer={offer}
         shape={shape}
+        selected={selected}
         held={held}
         on.hover={on.hover(value)}
       />
@@ -47,6 +49,7 @@ pub view OfferList(
         at={at}
         offer={offer}
         shape={shape}
+        selected={selected}
         held={held}
         on.hover={on.hover(value)}
       />
@@ -67,6 +70,7 @@ view OfferRow(
   at: Int,
   offer: Offer,
   shape: Shape,
+  selected: Int?,
   held: Text?,
   on.hover: Text,
 ) {
@@ -76,7 +80,7 @@ view OfferRow(
     class.blocked={not offer.fits()}
     class.held={held == offer.change.word}
     role="option"
-    aria-selected={list.active == at}
+    aria-selected={selected == at}
     aria-posinset={at + 1}
     aria-setsize={list.listed.size}
     on.pointerover={

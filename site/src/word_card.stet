@@ -70,6 +70,11 @@ pub view WordCard(
     @offers.first_where(offer => wanted == offer.change.word)
   }
 
+  // The position of the word that a screen reader is given, which is the one that Enter would
+  // write.
+  live held_at = @offers.find_where(offer => @held == offer.change.word)
+  live selected = if @is_browsing or @held_at is none { @list.active } else { @held_at }
+
   live can_write_held = pencilled is some(offer) and offer.fits() and @held == offer.change.word
 
   live objection = if @tried is some(word) {
@@ -85,9 +90,7 @@ pub view WordCard(
     restart on aim
 
     if aim is none { @held = none }
-    if @offers.find_where(offer => @held == offer.change.word) is some(at) {
-      Window.scroll_into_view(@list.option_id(at))
-    }
+    if @held_at is some(at) { Window.scroll_into_view(@list.option_id(at)) }
   }
 
   task show_pencilled {
@@ -199,7 +202,7 @@ pub view WordCard(
         aria-expanded={true}
         aria-autocomplete="list"
         aria-controls={@list.id}
-        aria-activedescendant={@list.active_id}
+        aria-activedescendant={@selected.map(at => @list.option_id(at))}
         placeholder="Letters or a word"
         autocomplete="off"
         spellcheck="false"
@@ -247,6 +250,7 @@ pub view WordCard(
       list={@list}
       offers={@offers}
       shape={grid.shape}
+      selected={@selected}
       held={if @is_browsing { none } else { @held }}
       is_browsing={@is_browsing}
       on.hover={@under_mouse = value}
