@@ -70,9 +70,9 @@ pub view WordCard(
     @offers.first_where(offer => wanted == offer.change.word)
   }
 
-  // The position of the word that a screen reader is given, which is the one that Enter would
-  // write.
   live held_at = @offers.find_where(offer => @held == offer.change.word)
+
+  // A screen reader is given this word, so it's the one that Enter would write from the keys.
   live selected = if @is_browsing or @held_at is none { @list.active } else { @held_at }
 
   live can_write_held = pencilled is some(offer) and offer.fits() and @held == offer.change.word
