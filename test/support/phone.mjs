@@ -11,7 +11,7 @@ import { setTimeout as sleep } from "node:timers/promises"
 const types = { ".html": "text/html", ".js": "text/javascript", ".css": "text/css" }
 
 function serveSite(request, response) {
-  const path = new URL(request.url, process.env.URL).pathname.replace(/\/$/, "/index.html")
+  const path = request.url.split("?")[0].replace(/\/$/, "/index.html")
   readFile(join(process.env.SITE, path), (error, body) => {
     response.writeHead(error ? 404 : 200, { "content-type": types[extname(path)] ?? "text/plain" })
     response.end(body)
@@ -97,7 +97,9 @@ class Phone {
 // Calls `steps` with a function that opens a part of the book on a new phone.
 export async function withPhones(steps) {
   const profile = mkdtempSync(join(tmpdir(), "phone-"))
-  const server = createServer(serveSite).listen(process.env.PORT, "127.0.0.1")
+  const server = createServer(serveSite).listen(0, "127.0.0.1")
+  await once(server, "listening")
+  const site = `http://127.0.0.1:${server.address().port}`
   const chromium = spawn(
     process.env.CHROME ?? process.env.CHROME_PATH ?? "chromium",
     ["--headless", "--no-sandbox", "--remote-debugging-pipe", `--user-data-dir=${profile}`],
@@ -114,7 +116,7 @@ export async function withPhones(steps) {
       const screen = { width, height, deviceScaleFactor: 1, mobile: true }
       await phone.send("Emulation.setDeviceMetricsOverride", screen)
       await phone.send("Emulation.setTouchEmulationEnabled", { enabled: true })
-      await phone.send("Page.navigate", { url: `${process.env.URL}/?part=${part}` })
+      await phone.send("Page.navigate", { url: `${site}/?part=${part}` })
       return phone
     })
   } finally {
