@@ -1,7 +1,7 @@
 // Which word has the pencil, as the player turns from the mouse to the wheel and the keys.
 import random
 import test_tabs { BrowserTab, css, open_tab, role, wait }
-import ./playing { as_drawn, forecasts, row, write }
+import ./playing { as_drawn, forecasts, open_phone, row, write }
 import ./shape { Slot }
 
 with test_tabs
@@ -146,4 +146,35 @@ test "a blocked word that's clicked is still under the mouse once it's been refu
   place = tab.bounding_box(row(word))
   tab.click(row(word))
   expect tab.has_text(role(:alert), word) and tab.bounding_box(row(word)) == place
+}
+
+// The word that 8 Across shows, and whether the card offers to write it.
+fn pencil_and_write(tab: BrowserTab) -> (Text, Bool) {
+  (as_drawn(tab, bottom_right), tab.is_visible("Write"))
+}
+
+// On a touch screen that also has a mouse, taps OWL and then points at OIL and away again.
+fn tap_owl_and_point_past_it() -> BrowserTab {
+  tab = open_phone("/?part=chapter-5", width: 1280, height: 800)
+  tab.tap("8 Across, EEL")
+  tab.tap(row("OWL"))
+  expect pencil_and_write(tab) == ("OWL", true)
+  tab.hover(row("OIL"))
+  expect pencil_and_write(tab) == ("OIL", false)
+  tab.hover(css("h1"))
+  tab
+}
+
+test "a tapped word gives way to the mouse, and has the pencil back when the mouse leaves" {
+  set_time_limit(120s)
+  expect pencil_and_write(tap_owl_and_point_past_it()) == ("OWL", true)
+}
+
+test "the first arrow after a tap stays on the tapped word, and leaves it to Enter to write" {
+  set_time_limit(120s)
+  tab = tap_owl_and_point_past_it()
+  tab.press_in("Letters or a word", "down")
+  expect pencil_and_write(tab) == ("OWL", false)
+  tab.press("enter")
+  expect tab.texts(css(".ledger .change")) == ["EEL OWL 8 Across"]
 }

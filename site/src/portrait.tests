@@ -1,4 +1,4 @@
-import test_tabs { BrowserTab, css, open_tab }
+import test_tabs { BrowserTab, css, open_tab, wait }
 import ./playing { win_first_chapter, write }
 
 with test_tabs
@@ -76,4 +76,18 @@ test "a player who strays after one of her words keeps that word" {
   expect heard(tab) == "appalled: That is not how I remember it. Undo your last change."
   tab.click("Undo")
   expect win_by_hints(tab) <= 5
+}
+
+test "after a detour that ends at one of her grids, the hints win with no undoing" {
+  set_time_limit(120s)
+  tab = open_tab("/?part=chapter-5")
+  write(tab, "8 Across, EEL", "owl")
+  write(tab, "8 Across, OWL", "eel")
+  write(tab, "3 Across, MALT", "bill")
+  expect win_by_hints(tab) == 6
+  wait(3s)
+  expect tab.texts(css(".review")) == ["Six footnotes. The publishers had hoped for four."]
+  tab.click("Back to the desk")
+  tab.click("Ask for a hint")
+  expect heard(tab) == "triumphant: There is nothing to ask. Publish."
 }

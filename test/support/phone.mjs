@@ -57,11 +57,19 @@ class Phone {
 
   async shows(selector) { await this.until(wanted => !!document.querySelector(wanted), selector) }
 
-  async write(clue, word) {
+  texts(selector) {
+    return this.run(wanted => [...document.querySelectorAll(wanted)].map(e => e.textContent), selector)
+  }
+
+  async openCard(clue) {
     const button = `.clue[aria-label^="${clue},"]`
     await this.shows(button)
     await this.run(selector => document.querySelector(selector).click(), button)
     await this.shows("#letters")
+  }
+
+  async write(clue, word) {
+    await this.openCard(clue)
     await this.run(() => document.querySelector("#letters").focus())
     await this.send("Input.insertText", { text: word })
     for (const type of ["keyDown", "keyUp"]) {
@@ -80,6 +88,13 @@ class Phone {
 
     if (points.length > 1) await sleep(150)
     await this.send("Input.dispatchTouchEvent", { type: "touchEnd", touchPoints: [] })
+  }
+
+  async tapWithPen(point) {
+    for (const type of ["mousePressed", "mouseReleased"]) {
+      const press = { type, pointerType: "pen", button: "left", clickCount: 1 }
+      await this.send("Input.dispatchMouseEvent", { ...press, ...point })
+    }
   }
 
   // Taps the screen where a button or link is seen.
