@@ -5,11 +5,11 @@ import widgets/shortcuts
 import ./aim { Aim }
 import ./grid { Entry, Grid }
 import ./lexicon { Tag }
+import ./notices { Notices }
 import ./offer_list { OfferList }
 import ./offers { Offer, Search, offers_among, offers_for }
 import ./reach { words_within_reach }
 import ./shape { Slot }
-import ./wording
 
 // These scroll the list while it has the focus itself.
 const scrolling_keys: List<Str> = ["ArrowDown", "ArrowUp", "PageDown", "PageUp", "Home", "End", " "]
@@ -33,8 +33,8 @@ pub view WordCard(
   var letters = ""
   var tag: Tag? = none
 
-  // These are only words, since the grid can change while the card is open.
-  var tried: Text? = none
+  // These keep no verdict on their words, since the grid can change while the card is open.
+  var tried: Entry? = none
   var under_mouse: Text? = none
 
   // Whether the player last used the mouse or scrolled. The keys scroll the list too, and a word
@@ -77,15 +77,6 @@ pub view WordCard(
 
   live can_write_held = pencilled is some(offer) and offer.fits() and @held == offer.change.word
 
-  live objection = if @tried is some(word) {
-    objection_to(grid, Entry { slot, word })
-  } else {
-    none
-  }
-
-  live longest_objection = longest_objection_to(grid, @offers)
-  live possible_aim = if @tried is some(word) { Aim.of(grid, Entry { slot, word }) } else { none }
-
   task show_aim {
     restart on aim
 
@@ -119,11 +110,12 @@ pub view WordCard(
 
   fn try_word(word: Str) {
     change = Entry { slot, word }
-    if objection_to(grid, change) is none {
-      on.write(change)
-    } else {
-      (@tried, @held) = (word, none)
+    _ = grid.with_entry(change) catch _ {
+      (@tried, @held) = (change, none)
+      return
     }
+
+    on.write(change)
   }
 
   fn pick(offer: Offer) {
@@ -134,7 +126,7 @@ pub view WordCard(
   // A blocked word has no second tap to wait for, so it's refused at once.
   fn hold(offer: Offer) {
     (@held, @is_pointing, @is_browsing) = (offer.change.word, false, false)
-    @tried = if offer.fits() { none } else { offer.change.word }
+    @tried = if offer.fits() { none } else { offer.change }
     on.tap(offer)
   }
 
@@ -221,31 +213,17 @@ pub view WordCard(
         for subject in lexicon.subjects { <option value={subject.name}>{subject.plural}</option> }
       </select>
     </div>
-    // A refusal takes the tally's place, in room that's kept for it, so that the list keeps still.
-    <div class="notices">
-      <div class="reserved" data-longest={@longest_objection}></div>
-      <div class="summary">
-        if @objection is none or would_win {
-          <p class="tally">
-            if @steps is none { {tally(@offers, @search)} } else { {tally_of_steps(@offers.size)} }
-          </p>
-        }
-        <p class="winner" role="status">
-          if would_win { "This would win." }
-        </p>
-        if @can_write_held {
-          <button class="small primary" on.click={write_held()}>"Write"</button>
-        }
-      </div>
-      if @objection is some(text) and not would_win {
-        <div class="refusal">
-          if @possible_aim is some(goal) {
-            <button class="small primary" on.click={on.aim(goal)}>"Make room"</button>
-          }
-          <p class="objection" role="alert">{text}</p>
-        </div>
-      }
-    </div>
+    <Notices
+      grid={grid}
+      search={@search}
+      offers={@offers}
+      are_steps={@steps is not none}
+      tried={@tried}
+      would_win={would_win}
+      can_write={@can_write_held}
+      on.write={write_held()}
+      on.aim={on.aim(value)}
+    />
     <OfferList
       list={@list}
       offers={@offers}
@@ -261,38 +239,4 @@ pub view WordCard(
       on.mousedown={if not @is_touching { event.prevent_default() }}
     />
   </section>
-}
-
-fn objection_to(grid: Grid, change: Entry) -> Text? {
-  _ = grid.with_entry(change) catch refusal {
-    return wording.objection(refusal, change, grid.shape)
-  }
-
-  none
-}
-
-// The refusal that names the most crossings, and the longest of them.
-fn longest_objection_to(grid: Grid, offers: [Offer]) -> Text? {
-  worst =
-    try offers.max_by(offer => (offer.spoiled().size, offer.spoiled().sum(slot => slot.length)))
-  objection_to(grid, worst.change)
-}
-
-fn tally(offers: [Offer], search: Search) -> Text {
-  match offers.count(offer => offer.fits()) {
-    0 if offers.any(offer => offer.is_within_reach()) => "No word fits yet."
-    0 if search == Search {} => "No other word fits here, or is within reach."
-    0 if offers.is_empty() => "No other listed word of this length matches."
-    0 => "None of these fits, or is within reach."
-    1 => "1 word fits."
-    count => "{count} words fit."
-  }
-}
-
-fn tally_of_steps(count: Int) -> Text {
-  match count {
-    0 => "No word that makes room matches."
-    1 => "1 word makes room."
-    else => "{count} words make room."
-  }
 }
