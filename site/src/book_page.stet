@@ -6,7 +6,7 @@ import ./shape { Slot }
 import ./statement { Statement }
 import ./wording
 
-// `pinned` is the claim that was last pressed, and `hovered` the one that's under the pointer.
+// `pinned` is the claim that was last pressed, and `on.hover` hears which is under the pointer.
 // `forecast` is for the word that's pencilled in the `selected` slot.
 pub view BookPage(
   heading: Str,
@@ -15,7 +15,7 @@ pub view BookPage(
   selected: Slot?,
   forecast: Forecast?,
   pinned: Int?,
-  edit hovered: Int?,
+  on.hover: Int?,
   on.press: Int,
 ) {
   live longest = selected.map(slot => longest_notes(chapter.puzzle.book, grid, slot))
@@ -31,8 +31,8 @@ pub view BookPage(
       for i, statement in chapter.puzzle.book key i {
         <li
           id="claim-{i}"
-          on.pointerenter={if not event.touch { @hovered = i }}
-          on.pointerleave={@hovered = none}
+          on.pointerenter={if not event.touch { on.hover(i) }}
+          on.pointerleave={on.hover(none)}
         >
           <PrintedClaim
             statement={statement}

@@ -2,6 +2,7 @@
 import page
 import ./aim { Aim }
 import ./attempts { Retraction }
+import ./attention { attention }
 import ./board { Evidence }
 import ./book_page { BookPage }
 import ./chapters { Chapter }
@@ -10,7 +11,7 @@ import ./forecast { Forecast }
 import ./grid { Entry }
 import ./hints { hint_for }
 import ./ledger { Ledger }
-import ./offers { Offer }
+import ./offers { Offer, Search }
 import ./portrait { Historian }
 import ./puzzle { agrees }
 import ./remarks
@@ -18,6 +19,7 @@ import ./shape { Slot }
 import ./stationery { Stationery }
 import ./trail { Trail }
 import ./word_card { WordCard }
+import ./word_search { word_search }
 
 pub view Desk(
   heading: Str,
@@ -29,10 +31,8 @@ pub view Desk(
   on.start_again,
   on.publish,
 ) {
-  var pinned: Int? = none
-  var hovered: Int? = none
   var selected: Slot? = none
-  var pencilled: Offer? = none
+  var search = Search {}
   var aimed: Aim? = none
 
   // A hint is about one position, so these are the changes that had been made when it was asked
@@ -42,12 +42,15 @@ pub view Desk(
 
   live grid = trail.latest()
   live aim = if @aimed?.grid.entries == @grid.entries { @aimed } else { none }
-  live evidence = (if @hovered is none { @pinned } else { @hovered }).map(at => {
+  live words = word_search(@grid, @selected, @aim, @search)
+  live player = attention(@words.offers, @words.list.active)
+
+  live evidence = @player.ringed_claim.map(at => {
     statement = chapter.puzzle.book[at]
     Evidence { finding: statement.check(@grid), region: statement.region() }
   })
 
-  live forecast = if @pencilled is some(offer) {
+  live forecast = if @player.pencilled is some(offer) {
     Forecast.of(chapter.puzzle.book, @grid, offer.change)
   } else {
     none
@@ -62,15 +65,16 @@ pub view Desk(
 
   // In a narrow window, the evidence for a claim may be out of sight.
   task reveal_evidence {
-    restart on @pinned
+    restart on @player.pinned_claim
 
-    if @pinned is not none { Window.scroll_into_view("puzzle") }
+    if @player.pinned_claim is not none { Window.scroll_into_view("puzzle") }
   }
 
   // Any other change to the grid ends the aim for good, even if that change is then undone.
   task drop_aim {
     restart on @aim
 
+    if @aimed is not none and @aim is none { @player.turn(:letting_go) }
     @aimed = @aim
   }
 
@@ -79,27 +83,10 @@ pub view Desk(
     @hinted_at = trail.changes
   }
 
-  // The grid has room for one claim's rings or one pencilled word. It shows what the player turned
-  // to last, wherever the pointer was left.
-  fn pin(at: Int) {
-    @pinned = if @pinned == at { none } else { some(at) }
-    (@hovered, @pencilled) = (none, none)
-  }
-
-  // The grid, the stamps and the score all come from storage, so what can't reach it can't alter
-  // them.
-  fn pencil(offer: Offer?) {
-    claim never uses Storage
-
-    @pencilled = offer
-    if offer is not none { @hovered = none }
-  }
-
   // On a phone, the book is out of sight while the grid is in view.
   fn tap(offer: Offer) {
     claim never uses Storage
 
-    pencil(copy offer)
     Window.scroll_into_view(if offer.fits() { "claims" } else { "puzzle" })
 
     // A small phone can't show every claim at once.
@@ -122,9 +109,15 @@ pub view Desk(
     }
   }
 
-  fn select(slot: Slot) {
-    if @selected != slot { (@pencilled, @aimed) = (none, none) }
-    @selected = slot
+  // Nothing that was searched for or pencilled follows the card to another slot.
+  fn turn_card(slot: Slot?, take aim: Aim?) {
+    @player.turn(:new_card(if aim?.entry.slot == slot { aim?.entry.word } else { none }))
+    @words.list.start_over()
+    (@selected, @search, @aimed) = (slot, Search {}, aim)
+  }
+
+  fn select(slot: Slot, take aim: Aim? = none) {
+    if @selected != slot { turn_card(slot, aim) }
     Window.scroll_into_view("puzzle")
 
     // On a phone, the keyboard would cover the words to choose from.
@@ -134,13 +127,12 @@ pub view Desk(
   fn follow(take next: Aim) {
     claim never uses Storage
 
-    select(next.slot())
-    @aimed = next
+    select(next.slot(), aim: next)
   }
 
   fn put_card_away() {
     if @selected is some(slot) { Window.focus(clue_id(slot)) }
-    (@selected, @pencilled, @aimed) = (none, none, none)
+    turn_card(none, none)
   }
 
   fn write(change: Entry) {
@@ -164,16 +156,16 @@ pub view Desk(
       grid={@grid}
       selected={@selected}
       forecast={@forecast}
-      pinned={@pinned}
-      hovered={edit @hovered}
-      on.press={pin(value)}
+      pinned={@player.pinned_claim}
+      on.hover={@player.hover_claim(value)}
+      on.press={@player.press_claim(value)}
     />
     <Cutting
       grid={@grid}
       original={trail.start()}
       evidence={@evidence}
       selected={@selected}
-      pencilled={if @hovered is none { @pencilled } else { none }}
+      pencilled={@player.drawn}
       on.select={select(value)}
     />
     <div class="side">
@@ -184,9 +176,10 @@ pub view Desk(
           grid={@grid}
           slot={slot}
           aim={@aim}
-          pencilled={@pencilled}
+          search={edit @search}
+          words={@words}
+          player={@player}
           would_win={@forecast?.wins == true}
-          on.pencil={pencil(value)}
           on.tap={tap(value)}
           on.write={write(value)}
           on.aim={follow(value)}

@@ -6,17 +6,18 @@ import ./shape { Shape }
 import ./tags { Tags }
 import ./wording { series }
 
-// `offers` are the list's options, and `held` is a word to keep marked. The `selected` word is
+// `offers` are the list's options, and `held_row` is one to keep marked. The `announced_row` is
 // only marked while `is_browsing`. `on.hover` hears which word is under the mouse, whichever of
 // the two has moved.
 pub view OfferList(
   list: combobox.choices<Offer>,
   offers: [Offer],
   shape: Shape,
-  selected: Int?,
-  held: Text?,
+  announced_row: Int?,
+  held_row: Int?,
   is_browsing: Bool,
   on.hover: Text?,
+  on.pick: Offer,
   ...div,
 ) {
   <div
@@ -35,9 +36,10 @@ pub view OfferList(
         at={at}
         offer={offer}
         shape={shape}
-        selected={selected}
-        held={held}
+        is_announced={announced_row == at}
+        is_held={held_row == at}
         on.hover={on.hover(value)}
+        on.pick={on.pick(offer)}
       />
     }
     for at, offer in offers if not offer.fits() key offer.change.word row_height 32 {
@@ -49,9 +51,10 @@ pub view OfferList(
         at={at}
         offer={offer}
         shape={shape}
-        selected={selected}
-        held={held}
+        is_announced={announced_row == at}
+        is_held={held_row == at}
         on.hover={on.hover(value)}
+        on.pick={on.pick(offer)}
       />
     }
   </div>
@@ -70,24 +73,28 @@ view OfferRow(
   at: Int,
   offer: Offer,
   shape: Shape,
-  selected: Int?,
-  held: Text?,
+  is_announced: Bool,
+  is_held: Bool,
   on.hover: Text,
+  on.pick,
 ) {
   <div
     id={list.option_id(at)}
     class="offer"
     class.blocked={not offer.fits()}
-    class.held={held == offer.change.word}
+    class.held={is_held}
     role="option"
-    aria-selected={selected == at}
+    aria-selected={is_announced}
     aria-posinset={at + 1}
     aria-setsize={list.listed.size}
     on.pointerover={
       event.stop_propagation()
       if not event.touch { on.hover(offer.change.word) }
     }
-    on.click={list.pick(at)}
+    on.click={
+      list.pick(at)
+      on.pick()
+    }
   >
     <b>{offer.change.word}</b>
     <Tags word={offer.change.word}/>

@@ -178,3 +178,14 @@ test "the first arrow after a tap stays on the tapped word, and leaves it to Ent
   tab.press("enter")
   expect tab.texts(css(".ledger .change")) == ["EEL OWL 8 Across"]
 }
+
+test "a claim that's pointed at keeps its rings while the letters typed match no word" {
+  tab = open_tab("/")
+  tab.click("1 Across, HAZE")
+  tab.press("h")
+  tab.hover(css("#claim-1 button"))
+  tab.press("q")
+  expect tab.count(css(".offer")) == 0 and tab.count(css(".ring")) == 1
+  tab.press("backspace")
+  expect tab.count(css(".ring")) == 0 and tab.count(css(".pencil")) > 0
+}
