@@ -9,12 +9,10 @@ import ./chapters { Chapter }
 import ./cutting { Cutting, clue_id }
 import ./forecast { Forecast }
 import ./grid { Entry }
-import ./hints { hint_for }
 import ./ledger { Ledger }
 import ./offers { Offer, Search }
 import ./portrait { Historian }
 import ./puzzle { agrees }
-import ./remarks
 import ./shape { Slot }
 import ./stationery { Stationery }
 import ./trail { Trail }
@@ -35,11 +33,6 @@ pub view Desk(
   var search = Search {}
   var aimed: Aim? = none
 
-  // A hint is about one position, so these are the changes that had been made when it was asked
-  // for.
-  var hinted_at: List<Entry>? = none
-  var is_pressing = false
-
   live grid = trail.latest()
   live aim = if @aimed?.grid.entries == @grid.entries { @aimed } else { none }
   live words = word_search(@grid, @selected, @aim, @search)
@@ -56,13 +49,6 @@ pub view Desk(
     none
   }
 
-  live hint = if @hinted_at == trail.changes { some(hint_for(chapter.puzzle, trail)) } else { none }
-  live remark = if @hint is some(hint) {
-    remarks.advice(hint, @grid.shape, is_pressed: @is_pressing)
-  } else {
-    remarks.reaction(chapter.puzzle.book, trail)
-  }
-
   // In a narrow window, the evidence for a claim may be out of sight.
   task reveal_evidence {
     restart on @player.pinned_claim
@@ -76,11 +62,6 @@ pub view Desk(
 
     if @aimed is not none and @aim is none { @player.turn(:letting_go) }
     @aimed = @aim
-  }
-
-  fn ask() {
-    @is_pressing = @hint is not none
-    @hinted_at = trail.changes
   }
 
   // On a phone, the book is out of sight while the grid is in view.
@@ -169,7 +150,7 @@ pub view Desk(
       on.select={select(value)}
     />
     <div class="side">
-      <Historian remark={@remark} on.ask={ask()}/>
+      <Historian puzzle={chapter.puzzle} trail={trail}/>
       if @selected is some(slot) {
         <WordCard
           key={slot}

@@ -1,14 +1,35 @@
 // The historian in her gilt frame, and what she has to say.
-import ./remarks { Mood, Remark }
+import ./grid { Entry }
+import ./hints { hint_for }
+import ./puzzle { Puzzle }
+import ./remarks { Mood }
+import ./trail { Trail }
 
-pub view Historian(remark: Remark, on.ask) {
+pub view Historian(puzzle: Puzzle, trail: Trail) {
+  // A hint is about one position, so these are the changes that had been made when it was asked
+  // for.
+  var hinted_at: List<Entry>? = none
+  var is_asked_again = false
+
+  live hint = if @hinted_at == trail.changes { some(hint_for(puzzle, trail)) } else { none }
+  live remark = if @hint is some(hint) {
+    remarks.advice(hint, trail.latest().shape, is_asked_again: @is_asked_again)
+  } else {
+    remarks.reaction(puzzle.book, trail)
+  }
+
+  fn ask() {
+    @is_asked_again = @hint is not none
+    @hinted_at = trail.changes
+  }
+
   <section class="historian" aria-label="Dame Augusta Quill">
-    <Portrait mood={remark.mood}/>
+    <Portrait mood={@remark.mood}/>
     <div class="speech">
-      <p role="status">{remark.text}</p>
+      <p role="status">{@remark.text}</p>
       <footer>
         <span>"Dame Augusta"</span>
-        <button class="link" on.click={on.ask()}>"Ask for a hint"</button>
+        <button class="link" on.click={ask()}>"Ask for a hint"</button>
       </footer>
     </div>
   </section>

@@ -69,10 +69,10 @@ fn with_tally(mood: Mood, line: Str, still_false: Int) -> Remark {
   Remark { mood, text: "{line} {tally}" }
 }
 
-// At first she only says where to look. She gives the word if she's pressed.
-pub fn advice(hint: Hint, shape: Shape, is_pressed: Bool) -> Remark {
+// At first she only says where to look. She gives the word if she's asked again.
+pub fn advice(hint: Hint, shape: Shape, is_asked_again: Bool) -> Remark {
   match hint {
-    :write(change) if is_pressed => Remark {
+    :write(change) if is_asked_again => Remark {
       mood: :stern,
       text: "{shape.name_of(change.slot)} was {change.word}. I should have thought that was obvious.",
     }
