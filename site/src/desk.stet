@@ -1,6 +1,7 @@
 // The desk, where the book lies open beside the crossword that it's about.
 import page
 import ./aim { Aim }
+import ./aiming { aiming }
 import ./attempts { Retraction }
 import ./attention { attention }
 import ./board { Evidence }
@@ -12,7 +13,6 @@ import ./grid { Entry }
 import ./ledger { Ledger }
 import ./offers { Offer, Search }
 import ./portrait { Historian }
-import ./puzzle { agrees }
 import ./shape { Slot }
 import ./stationery { Stationery }
 import ./trail { Trail }
@@ -31,11 +31,10 @@ pub view Desk(
 ) {
   var selected: Slot? = none
   var search = Search {}
-  var aimed: Aim? = none
 
   live grid = trail.latest()
-  live aim = if @aimed?.grid.entries == @grid.entries { @aimed } else { none }
-  live words = word_search(@grid, @selected, @aim, @search)
+  live goal = aiming(chapter.puzzle.book, @grid, on.lapse: @player.turn(:letting_go))
+  live words = word_search(@grid, @selected, @goal.aim, @search)
   live player = attention(@words.offers, @words.list.active)
 
   live evidence = @player.ringed_claim.map(at => {
@@ -54,14 +53,6 @@ pub view Desk(
     restart on @player.pinned_claim
 
     if @player.pinned_claim is not none { Window.scroll_into_view("puzzle") }
-  }
-
-  // Any other change to the grid ends the aim for good, even if that change is then undone.
-  task drop_aim {
-    restart on @aim
-
-    if @aimed is not none and @aim is none { @player.turn(:letting_go) }
-    @aimed = @aim
   }
 
   // On a phone, the book is out of sight while the grid is in view.
@@ -94,7 +85,8 @@ pub view Desk(
   fn turn_card(slot: Slot?, take aim: Aim?) {
     @player.turn(:new_card(if aim?.entry.slot == slot { aim?.entry.word } else { none }))
     @words.list.start_over()
-    (@selected, @search, @aimed) = (slot, Search {}, aim)
+    @goal.aim_for(aim)
+    (@selected, @search) = (slot, Search {})
   }
 
   fn select(slot: Slot, take aim: Aim? = none) {
@@ -117,15 +109,9 @@ pub view Desk(
   }
 
   fn write(change: Entry) {
-    stepped = @aim?.after(change)
+    left = @goal.after(change)
     on.write(change)
-    if stepped is some(next)
-        and not next.is_there()
-        and not agrees(chapter.puzzle.book, next.grid) {
-      follow(next)
-      return
-    }
-
+    if left is some(next) { return follow(next) }
     put_card_away()
     Window.scroll_into_view("book")
   }
@@ -156,7 +142,7 @@ pub view Desk(
           key={slot}
           grid={@grid}
           slot={slot}
-          aim={@aim}
+          aim={@goal.aim}
           search={edit @search}
           words={@words}
           player={@player}
