@@ -7,11 +7,6 @@
 
 .side { display: flex; flex-direction: column; gap: 1rem; max-height: max(30rem, 100dvh - 6.5rem) }
 
-/* A tap scrolls the claims into view, and the card stays where it lay under the masthead. */
-@media (pointer: coarse) and (height >= 37rem) {
-  .side:has(:global(.index-card)) { position: sticky; top: 4.95rem; max-height: calc(100dvh - 7rem) }
-}
-
 /* With less room, the word card lies over the bottom of the window, or all of a very short one. */
 @media (max-width: 62rem) {
   .desk {

@@ -1,5 +1,4 @@
 // The desk, where the book lies open beside the crossword that it's about.
-import page
 import ./aim { Aim }
 import ./aiming { aiming }
 import ./attempts { Retraction }
@@ -11,10 +10,11 @@ import ./cutting { Cutting, clue_id }
 import ./forecast { Forecast }
 import ./grid { Entry }
 import ./ledger { Ledger }
-import ./offers { Offer, Search }
+import ./offers { Search }
 import ./portrait { Historian }
 import ./shape { Slot }
 import ./stationery { Stationery }
+import ./still_card { CardColumn }
 import ./trail { Trail }
 import ./word_card { WordCard }
 import ./word_search { word_search }
@@ -33,8 +33,8 @@ pub view Desk(
   var search = Search {}
 
   live grid = trail.latest()
-  live goal = aiming(chapter.puzzle.book, @grid, on.lapse: @player.turn(:letting_go))
-  live words = word_search(@grid, @selected, @goal.aim, @search)
+  live making_room = aiming(chapter.puzzle.book, @grid, on.lapse: @player.turn(:letting_go))
+  live words = word_search(@grid, @selected, @making_room.aim, @search)
   live player = attention(@words.offers, @words.list.active)
 
   live evidence = @player.ringed_claim.map(at => {
@@ -55,52 +55,31 @@ pub view Desk(
     if @player.pinned_claim is not none { Window.scroll_into_view("puzzle") }
   }
 
-  // On a phone, the book is out of sight while the grid is in view.
-  fn tap(offer: Offer) {
-    claim never uses Storage
-
-    Window.scroll_into_view(if offer.fits() { "claims" } else { "puzzle" })
-
-    // A small phone can't show every claim at once.
-    if @forecast?.rulings.find_where(ruling => ruling is not none) is some(at) {
-      Window.scroll_into_view("claim-{at}")
-    }
-
-    keep_card_still()
-  }
-
-  // A word has to be there for its second tap. The page scrolls as it's next drawn, so this puts it
-  // back if it took the card along.
-  action keep_card_still() {
-    restart if running
-
-    (card, whole) = (page.rect(".index-card"), page.rect("html") else return)
-    await next_draw()
-    if page.rect(".index-card")?.y != card?.y {
-      Window.scroll("html", 0, (-whole.y).round().to_int() else panic("a position is finite"))
-    }
-  }
-
   // Nothing that was searched for or pencilled follows the card to another slot.
   fn turn_card(slot: Slot?, take aim: Aim?) {
     @player.turn(:new_card(if aim?.entry.slot == slot { aim?.entry.word } else { none }))
     @words.list.start_over()
-    @goal.aim_for(aim)
+    @making_room.aim_for(aim)
     (@selected, @search) = (slot, Search {})
   }
 
-  fn select(slot: Slot, take aim: Aim? = none) {
-    if @selected != slot { turn_card(slot, aim) }
+  fn reveal_slot() {
     Window.scroll_into_view("puzzle")
 
     // On a phone, the keyboard would cover the words to choose from.
     if not Window.matches_media("(pointer: coarse)") { Window.focus("letters") }
   }
 
-  fn follow(take next: Aim) {
+  fn select(slot: Slot) {
+    if @selected != slot { turn_card(slot, none) }
+    reveal_slot()
+  }
+
+  fn follow(aim: Aim) {
     claim never uses Storage
 
-    select(next.slot(), aim: next)
+    turn_card(aim.slot(), copy aim)
+    reveal_slot()
   }
 
   fn put_card_away() {
@@ -109,7 +88,7 @@ pub view Desk(
   }
 
   fn write(change: Entry) {
-    left = @goal.after(change)
+    left = @making_room.after(change)
     on.write(change)
     if left is some(next) { return follow(next) }
     put_card_away()
@@ -135,19 +114,19 @@ pub view Desk(
       pencilled={@player.drawn}
       on.select={select(value)}
     />
-    <div class="side">
+    <CardColumn class="side">
       <Historian puzzle={chapter.puzzle} trail={trail}/>
       if @selected is some(slot) {
         <WordCard
           key={slot}
           grid={@grid}
           slot={slot}
-          aim={@goal.aim}
+          aim={@making_room.aim}
           search={edit @search}
           words={@words}
           player={@player}
           would_win={@forecast?.wins == true}
-          on.tap={tap(value)}
+          on.tap={still_card.reveal_tapped(@forecast)}
           on.write={write(value)}
           on.aim={follow(value)}
           on.undo={on.undo()}
@@ -164,6 +143,6 @@ pub view Desk(
         />
         <Stationery/>
       }
-    </div>
+    </CardColumn>
   </div>
 }

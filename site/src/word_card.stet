@@ -15,7 +15,7 @@ import ./word_search { word_search }
 const scrolling_keys: List<Str> = ["ArrowDown", "ArrowUp", "PageDown", "PageUp", "Home", "End", " "]
 
 // The card lists the `words` that match the `search`, and tells `player` how they turn among them.
-// `on.tap` hears of a word that a finger has pencilled, and `on.write` of the one that's chosen.
+// `on.tap` hears that a finger has pencilled a word, and `on.write` of the word that's chosen.
 // `aim` is the word that room is being made for, and `on.aim` hears of a new one.
 pub view WordCard(
   grid: Grid,
@@ -25,7 +25,7 @@ pub view WordCard(
   words: word_search,
   player: attention,
   would_win: Bool,
-  on.tap: Offer,
+  on.tap,
   on.write: Entry,
   on.aim: Aim,
   on.undo,
@@ -69,7 +69,7 @@ pub view WordCard(
     // A blocked word has no second tap to wait for, so it's refused at once.
     @tried = if offer.fits() { none } else { offer.change }
     player.turn(:tap(offer.change.word))
-    on.tap(offer)
+    on.tap()
   }
 
   fn search_again(how: Turn) {
