@@ -29,6 +29,7 @@ h2 { font-size: 1.6rem; font-weight: 400; line-height: 1.15 }
 
 ol { display: grid; gap: 0.15rem; margin: 0.7rem -0.6rem; padding: 0; list-style: none }
 li { margin: 0 }
+ol, li { scroll-margin-bottom: var(--covered) }
 
 .claim {
   --verdict: var(--red-ink);
@@ -78,15 +79,9 @@ li:has(.room) + li { border-top: 1px solid #29231c22 }
 
 @keyframes stamp { from { scale: 2.2; opacity: 0 } 70% { scale: 0.94 } }
 
-/* The card lies over the bottom of the window, as desk.css has it. */
 @media (max-width: 62rem) {
-  ol, li { scroll-margin-bottom: var(--card-height) }
   .claim:has(.room) .sentence { font-size: 0.95rem; line-height: 1.15 }
   .claim:has(.room) :is(.remark, .room) { font-size: 0.85rem; line-height: 1.15 }
-}
-
-@media (34rem <= width <= 62rem) and (height <= 34rem) {
-  ol, li { scroll-margin-bottom: 0 }
 }
 
 @media (max-width: 42rem) {

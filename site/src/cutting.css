@@ -6,7 +6,12 @@
   mask: conic-gradient(from -45deg at bottom, #0000, #000 1deg 89deg, #0000 90deg) 50% / 12px 100%;
 }
 
-.puzzle { max-width: max(19rem, 100dvh - 22rem); margin: auto }
+.puzzle {
+  --usual-width: max(19rem, 100dvh - 22rem);
+  max-width: var(--grid-beside-card, var(--usual-width));
+  margin: auto;
+}
+.puzzle:has(:global(.selected)) { scroll-margin-bottom: var(--covered) }
 
 .clues { display: grid; grid-template-columns: 1fr 1fr; gap: 0.8rem; padding: 0 0.3rem }
 h3 { margin-bottom: 0.2rem; border-bottom: 2px solid var(--ink) }
@@ -34,15 +39,7 @@ b { font: 700 0.88rem "Helvetica Neue", Arial, "Liberation Sans", sans-serif }
 .puzzle :global(.square) { cursor: pointer }
 .puzzle :global(.square:not(.selected):hover .paper) { fill: #faefc2 }
 
-@media (max-width: 62rem) {
-  .puzzle:has(:global(.selected)) { scroll-margin-bottom: var(--card-height) }
-}
-
 @media (max-width: 42rem) {
-  .puzzle { max-width: max(15rem, 52dvh) }
+  .puzzle { --usual-width: max(15rem, 52dvh) }
   .clue { min-height: 2rem }
-}
-
-@media (34rem <= width <= 62rem) and (height <= 34rem) {
-  .puzzle:has(:global(.selected)) { max-width: min(19rem, 100dvh); scroll-margin-bottom: 0 }
 }

@@ -1,4 +1,8 @@
+/* Only this sheet decides where the word card lies. The book and the cutting learn of that from
+   --covered, which is how much of the window's foot the card hides, and --grid-beside-card, which
+   is the grid's width if the card lies beside it. */
 .desk {
+  --covered: 0px;
   display: grid;
   grid-template-columns: minmax(0, 27fr) minmax(0, 28fr) minmax(18.5rem, 21fr);
   justify-content: center;
@@ -11,6 +15,7 @@
 @media (max-width: 62rem) {
   .desk {
     --card-height: max(44dvh, min(13.75rem, 100dvh));
+    --covered: var(--card-height);
     grid-template-columns: repeat(2, minmax(0, 28rem));
     gap: 1.4rem;
   }
@@ -34,6 +39,11 @@
 
 /* A short window has no room for the card under the grid, so it lies beside it. */
 @media (34rem <= width <= 62rem) and (height <= 34rem) {
-  .desk:has(:global(.index-card)) { grid-template-columns: minmax(0, 28rem); padding: 0 0 0 46vw }
+  .desk { --covered: 0px }
+  .desk:has(:global(.index-card)) {
+    --grid-beside-card: min(19rem, 100dvh);
+    grid-template-columns: minmax(0, 28rem);
+    padding: 0 0 0 46vw;
+  }
   .side :global(.index-card) { inset: 0 auto 0 0; width: 46vw; height: auto }
 }
