@@ -2,11 +2,9 @@
 import ./fitting { moves_in }
 import ./grid { Entry, Grid, is_change, is_legal, spoiled_slots }
 import ./lexicon
-import ./reach {
-  are_crossings, can_reach, is_step, is_within_reach, reachable, same_step, spoiled_by,
-  stays_unspoiled,
-}
+import ./reach { can_reach, is_step, is_within_reach, reachable, same_step, stays_unspoiled }
 import ./shape { Slot }
+import ./spoiling { are_crossings, slots_spoiled_by }
 
 // An aim only holds for its `grid`. `crossings` are those that are still to be altered.
 pub type Aim {
@@ -27,7 +25,7 @@ pub fn Aim.of(grid: Grid, entry: Entry) -> Aim? {
 
   if not grid.shape.slots.has(entry.slot) { return none }
   if not lexicon.is_listed(entry.word) or entry.word.size != entry.slot.length { return none }
-  crossings = spoiled_by(grid, entry)
+  crossings = slots_spoiled_by(grid, entry)
   if crossings.is_empty() { return none }
   aim_through(grid, entry, crossings)
 }
@@ -61,7 +59,7 @@ pub fn Aim.after(self, change: Entry) -> Aim? {
   }
 
   // No later step could mend this crossing, and the search would be slow to find that out.
-  if spoiled_by(grid, @entry).has(change.slot) { return none }
+  if slots_spoiled_by(grid, @entry).has(change.slot) { return none }
   aim_through(grid, @entry, @crossings[1..])
 }
 

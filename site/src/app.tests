@@ -8,7 +8,7 @@ test "the first chapter's crossword is drawn, and disagrees with the book" {
   expect tab.texts(css(".letter")).join("") == "HAZEOWBLUESIODOLT"
   expect tab.texts(css(".number")) == ["1", "2", "3", "4", "5", "6"]
   expect tab.texts(css(".verdict")) == ["False", "False", "False"]
-  expect tab.texts(css(".remark")) == [
+  expect tab.texts(css(".note")) == [
     "The grid has two.",
     "The north has one: EWE.",
     "HOB, HAZE, EWE, LID, SOT and DOLT come after BLUES.",

@@ -81,7 +81,7 @@ test "every claim shows its own verdict, note and rings, before and after each c
       expect ringed(tab)
         == finding.entries.map(entry => entry.slot.squares())
           + finding.squares.map(square => [square].list())
-      expect tab.texts(css(".remark"))[at] == wording.remark(puzzle.book[at], finding, grid)
+      expect tab.texts(css(".note"))[at] == wording.note_under(puzzle.book[at], finding, grid)
     }
 
     change = puzzle.route.changes.get(turn) else break

@@ -65,7 +65,7 @@ ol, li { scroll-margin-bottom: var(--covered) }
 .true .verdict { rotate: 4deg; color: var(--paper); border-color: var(--verdict); background: var(--verdict) }
 
 .sentence { font-size: 1.08rem; line-height: 1.25; color: var(--ink) }
-.remark { font-size: 0.9rem; font-style: italic; line-height: 1.25; color: var(--verdict) }
+.note { font-size: 0.9rem; font-style: italic; line-height: 1.25; color: var(--verdict) }
 
 /* A forecast is laid over room that's kept for it. The spare width is for a note of wider letters. */
 .room { position: relative; grid-column: 1 / -1; min-height: 1lh; margin-top: 0.1rem; font-size: 0.9rem; font-style: italic; line-height: 1.25 }
@@ -81,7 +81,7 @@ li:has(.room) + li { border-top: 1px solid #29231c22 }
 
 @media (max-width: 62rem) {
   .claim:has(.room) .sentence { font-size: 0.95rem; line-height: 1.15 }
-  .claim:has(.room) :is(.remark, .room) { font-size: 0.85rem; line-height: 1.15 }
+  .claim:has(.room) :is(.note, .room) { font-size: 0.85rem; line-height: 1.15 }
 }
 
 @media (max-width: 42rem) {

@@ -67,7 +67,7 @@ view PrintedClaim(statement: Statement, grid: Grid, is_pinned: Bool, children: v
       if @ruling.is_true { "True" } else { "False" }
     </span>
     <span class="sentence">{wording.sentence(statement, grid.shape)}</span>
-    <span class="remark">{@ruling.note}</span>
+    <span class="note">{@ruling.note}</span>
     children()
   </button>
 }

@@ -61,7 +61,7 @@ test "a forecast follows a change that's made in another tab" {
 }
 
 fn printed(tab: BrowserTab) -> List<Text> {
-  (stamps, notes) = (tab.texts(css(".verdict")), tab.texts(css(".remark")))
+  (stamps, notes) = (tab.texts(css(".verdict")), tab.texts(css(".note")))
   List.filled_by(stamps.size, at => "{stamps[at]}: {notes[at]}")
 }
 
@@ -110,7 +110,7 @@ test "the claims keep still as words are pencilled, and no forecast runs into th
     expect tab.bounding_boxes(css(".sentence, .offers")) == places
     if tab.count(css(".forecast")) == 0 { continue }
     for box in tab.bounding_boxes(css(".forecast")) {
-      expect not tab.bounding_boxes(css(".sentence, .remark, .verdict"))
+      expect not tab.bounding_boxes(css(".sentence, .note, .verdict"))
         .any(other => other.overlaps(box))
     }
   }

@@ -98,7 +98,7 @@ pub proof fn alters_crossing(before: Grid, change: Entry, after: Grid, slot: Slo
 }
 
 // How many of the crossing words would be spoiled by this word.
-pub fn Crossings.spoiled_by(self, word: Str) -> Int {
+pub fn Crossings.count_spoiled_by(self, word: Str) -> Int {
   claim (result == 0) == @admits(word)
 
   @all.count(crossing => not crossing.letters.has(word[crossing.steps]))
@@ -124,7 +124,7 @@ pub fn moves_in(grid: Grid, slot: Slot) -> List<Move> {
       }
     }
 
-    if crossings.spoiled_by(word) > 0 { continue }
+    if crossings.count_spoiled_by(word) > 0 { continue }
     change = Entry { slot, word }
     after = grid.with_entry(change) catch _ { continue }
     moves.push(Move { change, after })

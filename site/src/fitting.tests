@@ -11,7 +11,7 @@ test "the words that fit include those that alter a crossing" {
 test "spoiled crossings are counted" {
   grid = grid_of(sample_rows)
   crossings = Crossings.of(grid, slot_named(grid, "1 Across"))
-  expect ["CAR", "BAT", "BAG"].map(word => crossings.spoiled_by(word)) == [0, 1, 2]
+  expect ["CAR", "BAT", "BAG"].map(word => crossings.count_spoiled_by(word)) == [0, 1, 2]
 }
 
 test "the moves are just those that trying every word would find" {

@@ -17,7 +17,7 @@ pub fn ruling_on(statement: Statement, grid: Grid) -> Ruling {
   claim result.is_true == statement.holds(grid)
 
   finding = statement.check(grid)
-  Ruling { is_true: finding.is_true, note: wording.remark(statement, finding, grid) }
+  Ruling { is_true: finding.is_true, note: wording.note_under(statement, finding, grid) }
 }
 
 // A word that's blocked has no forecast.

@@ -19,7 +19,7 @@ pub spec fn has_ending(grid: Grid, aim: Entry, crossings: [Slot]) -> Bool {
 }
 
 // Those of the `words` for `slot` that `later` might take, however the `crossings` were changed.
-pub fn hopeful(
+pub fn not_ruled_out(
   grid: Grid,
   slot: Slot,
   words: [Text],

@@ -36,22 +36,23 @@ pub fn Search.word(self) -> Text { @letters.trim().upper_ascii() }
 // Every matching word that fits comes first, and then each that's `in_reach`. A search also turns
 // up the nearest of the rest, since they show which crossings are in the way.
 pub fn offers_for(grid: Grid, slot: Slot, search: Search, in_reach: [Reach]) -> List<Offer> {
-  hopeful = in_reach.filter(reach => search.matches(reach.word)).map(reach => {
+  within_reach = in_reach.filter(reach => search.matches(reach.word)).map(reach => {
     Offer { change: Entry { slot, word: reach.word }, prospect: :within_reach(reach.spoiled) }
   })
 
   crossings = Crossings.of(grid, slot)
-  (current, listed) = (grid.word_at(slot), Set.of(hopeful.map(offer => offer.change.word)))
+  (current, words_in_reach) =
+    (grid.word_at(slot), Set.of(within_reach.map(offer => offer.change.word)))
   var words = lexicon.words_of_length(slot.length).filter(word => {
-    word != current and not listed.has(word) and search.matches(word)
+    word != current and not words_in_reach.has(word) and search.matches(word)
   })
 
-  words.sort_by(word => crossings.spoiled_by(word))
-  clear = words.count(word => crossings.spoiled_by(word) == 0)
+  words.sort_by(word => crossings.count_spoiled_by(word))
+  clear = words.count(word => crossings.count_spoiled_by(word) == 0)
   offers = words.first_items(clear + max_blocked).map(word => offer_of(grid, Entry { slot, word }))
   fitting = offers.filter(offer => offer.fits())
-  if search.word().is_empty() and search.tag is none { return fitting + hopeful }
-  fitting + hopeful + offers.filter(offer => not offer.fits()).first_items(max_blocked)
+  if search.word().is_empty() and search.tag is none { return fitting + within_reach }
+  fitting + within_reach + offers.filter(offer => not offer.fits()).first_items(max_blocked)
 }
 
 // While making room, only the `steps` toward the aim are offered.

@@ -1,8 +1,8 @@
 // What's drawn over the grid while a word is pencilled in it.
 import ./grid { Entry, Grid, spoiled_slots, spoils }
 import ./lexicon { is_listed }
-import ./reach { spoiled_by }
 import ./shape { Slot, Square, keep_apart }
+import ./spoiling { slots_spoiled_by }
 
 // One mark for each square of the word's slot.
 pub fn marks_for(grid: Grid, change: Entry) -> Text {
@@ -28,7 +28,7 @@ pub fn marks_for(grid: Grid, change: Entry) -> Text {
     }
   }
 
-  spoiled = spoiled_by(grid, change)
+  spoiled = slots_spoiled_by(grid, change)
   var marks = ""
   for steps, letter in change.word.bytes {
     is_spoiling = spoiled.any(slot => slot.covers(change.slot.square(steps)))

@@ -1,12 +1,13 @@
 // Finds the blocked words that could be written after one change to each crossing that they spoil.
-import ./fitting { Crossings, alters_crossing, crossed, with_letter }
+import ./fitting { Crossings, alters_crossing, with_letter }
 import ./grid {
   Entry, Grid, alters_only, differs_only_at, is_alike, is_change, is_legal, same_change,
   spoiled_slots, spoils,
 }
 import ./lexicon { is_listed, words_of_length }
-import ./lookahead { Ending, has_ending, hopeful, is_ending, letters_at }
+import ./lookahead { Ending, has_ending, is_ending, letters_at, not_ruled_out }
 import ./shape { Slot, keep_apart }
+import ./spoiling { are_crossings, slots_spoiled_by }
 
 // What it means to be within reach. The search below is proved to agree with it.
 pub spec fn is_within_reach(grid: Grid, aim: Entry) -> Bool {
@@ -22,15 +23,6 @@ pub spec fn can_reach(grid: Grid, aim: Entry, crossings: [Slot]) -> Bool {
   any after: Grid {
     is_change(grid, Entry { slot: next, word: after.word_at(next) }, after)
       and can_reach(after, aim, crossings[1..])
-  }
-}
-
-// Whether these are slots of the grid that cross `slot`, with none of them twice.
-pub spec fn are_crossings(grid: Grid, slot: Slot, crossings: [Slot]) -> Bool {
-  grid.shape.slots.has(slot) and every later in 0..crossings.size {
-    grid.shape.slots.has(crossings[later])
-      and crossings[later].crosses(slot)
-      and every earlier in 0..later { crossings[earlier] != crossings[later] }
   }
 }
 
@@ -63,7 +55,7 @@ pub fn words_within_reach(grid: Grid, slot: Slot) -> List<Reach> {
       any _, alike in groups { alike.has(done) }
     }
 
-    groups.get_or_insert(spoiled_by(grid, Entry { slot, word }), []).push(word)
+    groups.get_or_insert(slots_spoiled_by(grid, Entry { slot, word }), []).push(word)
   }
 
   var found = List<Reach>()
@@ -87,28 +79,6 @@ pub fn words_within_reach(grid: Grid, slot: Slot) -> List<Reach> {
 spec fn Reach.is_right(self, grid: Grid, slot: Slot) -> Bool {
   is_within_reach(grid, Entry { slot, word: @word })
     and @spoiled == spoiled_slots(grid, Entry { slot, word: @word })
-}
-
-pub fn spoiled_by(grid: Grid, aim: Entry) -> List<Slot> {
-  require grid.shape.slots.has(aim.slot) and aim.word.size == aim.slot.length
-  claim result == spoiled_slots(grid, aim)
-  claim are_crossings(grid, aim.slot, result)
-
-  var spoiled = List<Slot>()
-  for at, other in grid.entries {
-    invariant spoiled == grid.shape.slots[..at].filter(slot => spoils(grid, aim, slot))
-
-    if is_spoiled(grid, aim, other) { spoiled.push(other.slot) }
-  }
-
-  spoiled
-}
-
-fn is_spoiled(grid: Grid, aim: Entry, other: Entry) -> Bool {
-  proved require grid.entries.has(other) and aim.word.size == aim.slot.length
-  claim result == spoils(grid, aim, other.slot)
-
-  other.slot.crosses(aim.slot) and not is_listed(crossed(other, aim))
 }
 
 // Those of `words` that would fit `slot`, or be there, after one change to each crossing in turn.
@@ -138,10 +108,10 @@ pub fn reachable(grid: Grid, slot: Slot, words: [Text], crossings: [Slot]) -> Se
       if can_reach(grid, Entry { slot, word }, crossings) { pending.has(word) }
     }
 
-    pending = hopeful(grid, slot, pending, later, crossings)
+    pending = not_ruled_out(grid, slot, pending, later, crossings)
   }
 
-  (steps, across, choices) =
+  (steps, next_crossings, choices) =
     (slot.steps_to(next), Crossings.of(grid, next), words_of_length(next.length))
   var wanted = letters_at(pending, steps)
   for at, choice in choices {
@@ -162,7 +132,7 @@ pub fn reachable(grid: Grid, slot: Slot, words: [Text], crossings: [Slot]) -> Se
     }
 
     if pending.is_empty() { break }
-    if across.spoiled_by(choice) > 0 { continue }
+    if next_crossings.count_spoiled_by(choice) > 0 { continue }
     taken = letters_taken(choice, next.steps_to(slot), wanted)
     prove every word in pending {
       if is_step(grid, Entry { slot, word }, crossings, choice) { taken.has(word[steps]) }

@@ -2,9 +2,10 @@ import random { Rng }
 import ./contents { Part }
 import ./fitting { all_moves, moves_in }
 import ./grid { Refusal }
-import ./lookahead { hopeful }
+import ./lookahead { not_ruled_out }
 import ./samples { entry_in, slot_named }
 import ./setter
+import ./spoiling { slots_spoiled_by }
 
 fn described(grid: Grid, name: Str) -> List<Text> {
   words_within_reach(grid, slot_named(grid, name)).map(reach => {
@@ -86,7 +87,8 @@ test "a word is out of reach if its last crossing could only end as a repeat" {
   // WHIP can become WASH, but that turns RASP into RASH, and TRAWLER would then make a second one.
   grid = Part.appendix(2808).open().puzzle.start()
   aim = entry_in(grid, "4 Across", "TRAWLER")
-  spoiled = spoiled_by(grid, aim)
-  expect spoiled.size == 4 and hopeful(grid, aim.slot, [aim.word], spoiled[3], spoiled).is_empty()
+  spoiled = slots_spoiled_by(grid, aim)
+  expect spoiled.size == 4
+    and not_ruled_out(grid, aim.slot, [aim.word], spoiled[3], spoiled).is_empty()
   expect not plainly_reaches(grid, aim, spoiled)
 }

@@ -17,7 +17,7 @@ test "a word is pasted in, alters its crossings, and turns the claims" {
   expect tab.texts(css(".slip")).join("") == "WHEL"
   expect tab.texts(css(".clue b")) == ["HAZE", "WHEEL", "DOLT", "HOW", "EWE", "HID", "LOT"]
   expect verdicts(tab) == "False False True"
-  expect tab.texts(css(".remark"))[0] == "The grid has three."
+  expect tab.texts(css(".note"))[0] == "The grid has three."
   expect tab.is_focused("3 Across, WHEEL") and tab.count(css(".index-card")) == 0
 }
 

@@ -51,7 +51,7 @@ table verb_for(tag: Tag) -> Str {
 }
 
 // What the grid has to say for itself, as a note under the claim.
-pub fn remark(statement: Statement, finding: Finding, grid: Grid) -> Text {
+pub fn note_under(statement: Statement, finding: Finding, grid: Grid) -> Text {
   words = finding.entries.map(entry => entry.word)
   scope = statement.region()?.name else "grid"
   match statement {
@@ -69,14 +69,14 @@ pub fn remark(statement: Statement, finding: Finding, grid: Grid) -> Text {
       "The {scope} has {spelled(words.size)}: {series(words)}."
     }
     :tag_at(_, _) => "It is {series(words)}."
-    :crossing(_, _) => crossing_remark(finding.is_true, words)
-    :longest_last => tie_remark(grid) else longest_remark(words, "after")
-    :longest_first => tie_remark(grid) else longest_remark(words, "before")
+    :crossing(_, _) => crossing_note(finding.is_true, words)
+    :longest_last => tie_note(grid) else longest_note(words, "after")
+    :longest_first => tie_note(grid) else longest_note(words, "before")
     :in_order(_) => "They run {words.join(", ")}."
   }
 }
 
-fn crossing_remark(is_true: Bool, words: [Text]) -> Text {
+fn crossing_note(is_true: Bool, words: [Text]) -> Text {
   if is_true { return "{words.join(" crosses ")}." }
   match words {
     [] => "The grid has neither."
@@ -85,13 +85,13 @@ fn crossing_remark(is_true: Bool, words: [Text]) -> Text {
   }
 }
 
-fn tie_remark(grid: Grid) -> Text? {
+fn tie_note(grid: Grid) -> Text? {
   longest = grid.entries.filter(entry => is_longest(grid, entry)).map(entry => entry.word)
   if longest.size > 1 { "{series(longest)} tie for longest." } else { none }
 }
 
 // The first of `words` is the longest, and the rest are on the wrong side of it.
-fn longest_remark(words: [Text], side: Str) -> Text {
+fn longest_note(words: [Text], side: Str) -> Text {
   match words {
     [] => "The grid has no words."
     [longest] => "Nothing comes {side} {longest}."

@@ -5,7 +5,7 @@ import ./setter
 // A claim about the sample crossword, and then the note under it.
 fn printed(statement: Statement) -> Text {
   grid = grid_of(sample_rows)
-  "{sentence(statement, grid.shape)} {remark(statement, statement.check(grid), grid)}"
+  "{sentence(statement, grid.shape)} {note_under(statement, statement.check(grid), grid)}"
 }
 
 test "claims about letters" {
@@ -46,14 +46,14 @@ test "claims about the alphabet" {
     == "The longest word came first alphabetically. CAT comes before CREEP."
   expect printed(:longest_last)
     == "The longest word came last alphabetically. TOE, PALE, EEL and PEAR come after CREEP."
-  expect longest_remark(["ZEBRA"], "after") == "Nothing comes after ZEBRA."
+  expect longest_note(["ZEBRA"], "after") == "Nothing comes after ZEBRA."
   expect printed(:in_order(:down))
     == "The Down words ran in alphabetical order. They run CREEP, TOE, PALE."
 }
 
 test "where two words tie for longest, the note says so" {
   grid = grid_of(["CAT", "##A", "##P"])
-  expect remark(:longest_last, Statement.longest_last.check(grid), grid)
+  expect note_under(:longest_last, Statement.longest_last.check(grid), grid)
     == "CAT and TAP tie for longest."
 }
 
@@ -68,7 +68,7 @@ test "a note about the longest word names all that are longest, and no word twic
   var rng = random.new(seed)
   grid = setter.set_crossword(pattern, edit rng)
   statement = each(Statement.longest_first, Statement.longest_last)
-  note = remark(statement, statement.check(grid), grid).replace(",", "").replace(".", "")
+  note = note_under(statement, statement.check(grid), grid).replace(",", "").replace(".", "")
   for entry in grid.entries {
     mentions = note.words().list().count(word => word == entry.word)
     expect if entry.word.size == pattern.size { mentions == 1 } else { mentions <= 1 }
