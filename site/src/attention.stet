@@ -77,6 +77,7 @@ pub helper attention(offers: [Offer], active_row: Int?) {
 
   // Write or a second tap writes the held word, but only if it fits and is showing in pencil.
   live is_held_pencilled = @pencilled?.change.word == @grip.held
+
   pub live held_to_write = if @is_held_pencilled and @pencilled?.fits() == true {
     @grip.held
   } else {
@@ -92,6 +93,7 @@ pub helper attention(offers: [Offer], active_row: Int?) {
   // This is a task because a handler sees the `offers` as they were before it changed the search.
   task put_word_first {
     restart on @considered, @turns_to_word
+
     claim never uses Storage
 
     if @considered is not none { (@is_rubbed_out, @hovered_claim) = (false, none) }

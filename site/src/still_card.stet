@@ -4,13 +4,12 @@ import page
 import ./forecast { Forecast }
 
 // The column that holds the card. On a touch screen, the page scrolls past it.
-pub view CardColumn(children: view(), ...div) {
-  <div class="card-column" ...>children()</div>
-}
+pub view CardColumn(children: view(), ...div) {<div class="card-column" ...>children()</div>}
 
 // A word that's blocked has no forecast, so the grid shows what's in its way.
 pub action reveal_tapped(forecast: Forecast?) {
   restart if running
+
   claim never uses Storage
 
   Window.scroll_into_view(if forecast is none { "puzzle" } else { "claims" })
