@@ -1,11 +1,11 @@
 import test_tabs { css, open_tab, role, wait }
-import ./playing { letters, write }
+import ./playing { letters, untouched, write }
 
 with test_tabs
 
 test "the first chapter's crossword is drawn, and disagrees with the book" {
   tab = open_tab("/")
-  expect tab.texts(css(".letter")).join("") == "HAZEOWBLUESIODOLT"
+  expect letters(tab) == untouched
   expect tab.texts(css(".number")) == ["1", "2", "3", "4", "5", "6"]
   expect tab.texts(css(".verdict")) == ["False", "False", "False"]
   expect tab.texts(css(".note")) == [
@@ -101,7 +101,7 @@ test "the keys undo a change and open the leaves, but not while a word is being 
   tab.press("escape")
   tab.press("ctrl+z")
   tab.press("ctrl+z")
-  expect letters(tab) == "HAZEOWBLUESIODOLT"
+  expect letters(tab) == untouched
   tab.press("?")
   expect tab.is_visible("Notes for the Assistant")
   tab.click("Very good")

@@ -1,7 +1,7 @@
 import random
 import test_tabs { BrowserTab, css, open_tab }
-import ./contents { Part }
-import ./playing { fidget, write }
+import ./playing { fidget, write, write_change }
+import ./samples { parts_with_every_claim }
 import ./wording
 
 with test_tabs
@@ -62,14 +62,10 @@ fn ringed(tab: BrowserTab) -> List<List<Square>> {
 
 fn units(text: Str) -> Int { text.to_int() else panic("it isn't a number") }
 
-// Between them, these parts have every kind of claim.
-fn parts_shown() -> List<Part> {
-  List.filled_by(8, at => Part.chapter(at + 1)) + [:appendix(21), :appendix(28)]
-}
-
 test "every claim shows its own verdict, note and rings, before and after each change" {
   set_time_limit(120s)
-  part = parts_shown()[each(0..parts_shown().size)]
+  parts = parts_with_every_claim()
+  part = parts[each(0..parts.size)]
   puzzle = part.open().puzzle
   tab = open_tab("/?part={part.key()}")
   for turn, grid in puzzle.route.grids {
@@ -85,7 +81,7 @@ test "every claim shows its own verdict, note and rings, before and after each c
     }
 
     change = puzzle.route.changes.get(turn) else break
-    write(tab, "{grid.shape.name_of(change.slot)}, {grid.word_at(change.slot)}", change.word)
+    write_change(tab, grid, change)
   }
 }
 

@@ -1,8 +1,8 @@
 import random
 import test_tabs { BrowserTab, css, open_tab, wait }
-import ./contents { Part }
 import ./fitting { all_moves }
-import ./playing { forecasts, letters, row, saved, verdicts, write }
+import ./playing { clue_of, forecasts, letters, row, saved, verdicts, write }
+import ./samples { parts_with_every_claim }
 
 with test_tabs
 
@@ -65,18 +65,17 @@ fn printed(tab: BrowserTab) -> List<Text> {
   List.filled_by(stamps.size, at => "{stamps[at]}: {notes[at]}")
 }
 
-// Between them, the chapters and these two appendices have every kind of claim.
 test "the book says what was forecast, once the word is written" {
   set_time_limit(120s)
   number = each(1..=10)
-  part = if number <= 8 { Part.chapter(number) } else { Part.appendix([21, 28][number - 9]) }
+  part = parts_with_every_claim()[number - 1]
   var rng = random.new(number), grid = copy part.open().puzzle.start()
   tab = open_tab("/?part={part.key()}")
   for _ in 0..5 {
     moves = all_moves(grid)
     move = moves[rng.below(moves.size)]
     (before, stored) = (printed(tab), saved(tab))
-    tab.click("{grid.shape.name_of(move.change.slot)}, {grid.word_at(move.change.slot)}")
+    tab.click(clue_of(grid, move.change.slot))
     tab.type("Letters or a word", move.change.word)
     foretold = forecasts(tab)
     expect printed(tab) == before and saved(tab) == stored

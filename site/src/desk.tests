@@ -1,6 +1,6 @@
 import random
 import test_tabs { BoundingBox, BrowserTab, css, role, wait }
-import ./playing { forecasts, open_phone, row, saved, tap_at, tap_twice, write }
+import ./playing { forecasts, listed_changes, open_phone, row, saved, tap_at, tap_twice, write }
 
 with test_tabs
 
@@ -25,7 +25,7 @@ test "on a touch screen a first tap pencils a word and shows its forecast, and a
   tab.tap(row("GEL"))
   expect saved(tab) is none and tab.texts(css(".pencil")) == ["G"]
   tab.tap(row("GEL"))
-  expect tab.texts(css(".ledger .change")) == ["EEL GEL 8 Across"]
+  expect listed_changes(tab) == ["EEL GEL 8 Across"]
 }
 
 test "Write writes the word that was tapped, and the list keeps still when it appears" {
@@ -37,7 +37,7 @@ test "Write writes the word that was tapped, and the list keeps still when it ap
   tab.tap(row("AIL"))
   expect tab.bounding_box(row("ADD")) == place
   tab.tap("Write")
-  expect tab.texts(css(".ledger .change")) == ["EEL AIL 8 Across"]
+  expect listed_changes(tab) == ["EEL AIL 8 Across"]
 }
 
 test "a tap writes no word that isn't showing in pencil, and a mouse still writes at once" {
@@ -50,7 +50,7 @@ test "a tap writes no word that isn't showing in pencil, and a mouse still write
   tab.tap(row("AIL"))
   expect saved(tab) is none and tab.texts(css(".pencil")) == ["A", "I"]
   tab.click(row("ALL"))
-  expect tab.texts(css(".ledger .change")) == ["EEL ALL 8 Across"]
+  expect listed_changes(tab) == ["EEL ALL 8 Across"]
 }
 
 test "a blocked word that's tapped is pencilled and refused, and has no Write" {
@@ -91,8 +91,8 @@ test "on a tablet that's held sideways, two taps in one place write the word" {
   (width, height) = each((1024, 768), (1180, 820))
   tab = open_phone("/?part=chapter-8", width: width, height: height)
   tab.tap("2 Across, RAY")
-  tap_twice(tab, "ALL", pause: each(200ms, 700ms))
-  expect tab.texts(css(".ledger .change")) == ["RAY ALL 2 Across"]
+  tap_twice(tab, row("ALL"), pause: each(200ms, 700ms))
+  expect listed_changes(tab) == ["RAY ALL 2 Across"]
 }
 
 test "so they do on a shorter one, far down the list" {
@@ -100,8 +100,8 @@ test "so they do on a shorter one, far down the list" {
   tab = open_phone("/?part=chapter-5", width: 1024, height: 690)
   tab.tap("8 Across, EEL")
   tab.scroll_by(css(".offers"), 0.0, tab.bounding_box(row("OWL")).y - 500.0)
-  tap_twice(tab, "OWL")
-  expect tab.texts(css(".ledger .change")) == ["EEL OWL 8 Across"]
+  tap_twice(tab, row("OWL"))
+  expect listed_changes(tab) == ["EEL OWL 8 Across"]
 }
 
 const touch_screens: List<(Int, Int)> = [

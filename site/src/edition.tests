@@ -8,7 +8,7 @@ import ./chapters { chapters }
 import ./contents { Part }
 import ./fitting { all_moves }
 import ./lexicon
-import ./playing { letters }
+import ./playing { letters, listed_changes, storage_key }
 import ./puzzle { Puzzle, agrees }
 import ./samples { picture_of }
 import ./wording
@@ -111,9 +111,9 @@ const saved_game = `{"attempts":{"appendix-77":{"changes":[{"slot":{"row":0,"col
 
 test "a game that the first edition saved is picked up where it was left" with test_tabs {
   tab = open_tab("/")
-  tab.store(:local, "the-book-is-never-wrong", saved_game)
+  tab.store(:local, storage_key, saved_game)
   tab.reload()
-  expect tab.texts(css(".ledger .change")) == ["GORSE PANSY 1 Down"]
+  expect listed_changes(tab) == ["GORSE PANSY 1 Down"]
   tab.click("Contents")
   expect tab.texts(css(".standing"))[0] == "★ 3 footnotes"
 }

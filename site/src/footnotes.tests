@@ -1,31 +1,28 @@
 import ./contents { Part }
-import ./samples { entry_in, random_game }
-
-// Plays these changes in the first chapter.
-fn trail_of(changes: [(Str, Str)]) -> Trail {
-  start = Part.chapter(1).open().puzzle.start()
-  Trail.replay(start, changes.map(((name, word)) => entry_in(start, name, word)))
-}
+import ./samples { random_game, trail_of }
 
 fn texts(trail: Trail) -> List<Text> {
   footnotes(trail).map(note => note.text(trail.start().shape))
 }
 
 test "a footnote gives the correction, an excuse and every word that was dragged along" {
-  expect texts(trail_of([("2 Down", "EYE"), ("3 Across", "WHEEL")])) == [
+  expect texts(trail_of(:chapter(1), [("2 Down", "EYE"), ("3 Across", "WHEEL")])) == [
     "At 2 Down, for EWE read EYE. The ewe is understood to have wandered off.",
     "At 3 Across, for BLUES read WHEEL. What we took for the blues was the plumbing. It follows that HOB has always been HOW, LID has always been HID and SOT has always been LOT.",
   ]
 }
 
 test "a second change to a slot refers back to the first" {
-  expect texts(trail_of([("1 Across", "HARE"), ("2 Down", "EYE"), ("2 Down", "EVE")]))[2]
-    == "At 2 Down, for EYE read EVE. See note 2, which we regret."
+  expect texts(trail_of(:chapter(1), [
+    ("1 Across", "HARE"), ("2 Down", "EYE"), ("2 Down", "EVE"),
+  ]))[2] == "At 2 Down, for EYE read EVE. See note 2, which we regret."
 }
 
 test "a claim is marked with the change that made it true for good" {
   // The third change makes the animal claim true, after the second has undone the first.
-  trail = trail_of([("2 Down", "EYE"), ("2 Down", "EWE"), ("2 Down", "EVE"), ("3 Across", "WHEEL")])
+  trail = trail_of(:chapter(1), [
+    ("2 Down", "EYE"), ("2 Down", "EWE"), ("2 Down", "EVE"), ("3 Across", "WHEEL"),
+  ])
   book: List<Statement> = [:tag_count(:tool, 0), :longest_last, :none_in(:animal, :north)]
   expect passages("Opening.", book, trail) == [
     Passage { text: "Opening.", marks: [1, 2] },

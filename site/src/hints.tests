@@ -1,6 +1,6 @@
 import random
 import ./contents { Part }
-import ./samples { entry_in }
+import ./samples { entry_in, part_numbered }
 
 // Returns the trail at which the hints say to publish.
 fn follow_hints(puzzle: Puzzle, take trail: Trail) -> Trail {
@@ -64,13 +64,9 @@ fn beginnings(puzzle: Puzzle) -> List<List<Entry>> {
   found
 }
 
-fn part_to_hint(number: Int) -> Part {
-  if number <= 8 { :chapter(number) } else { :appendix(number) }
-}
-
 test "from anywhere on her route, she never says to undo, and her hints win in par" {
   set_time_limit(120s)
-  puzzle = part_to_hint(each(1..=24)).open().puzzle
+  puzzle = part_numbered(each(1..=24)).open().puzzle
   for made in beginnings(puzzle) {
     var trail = Trail.replay(puzzle.start(), made)
     while not agrees(puzzle.book, trail.latest()) {
@@ -85,7 +81,7 @@ test "a player who strays is sent back to where they were last on her route, and
   set_time_limit(120s)
   number = each(1..=24)
   var rng = random.new(number)
-  puzzle = part_to_hint(number).open().puzzle
+  puzzle = part_numbered(number).open().puzzle
   on_route = beginnings(puzzle)
   for made in on_route {
     var trail = Trail.replay(puzzle.start(), made)

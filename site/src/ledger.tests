@@ -3,7 +3,9 @@ import random
 import test_tabs { BrowserTab, css, open_tab, role, wait }
 import ./contents { Part }
 import ./grid { Entry }
-import ./playing { letters, open_phone, saved, verdicts, write }
+import ./playing {
+  letters, listed_changes, open_phone, saved, storage_key, tap_twice, verdicts, write,
+}
 import ./samples { entry_in, random_game }
 
 with test_tabs
@@ -12,9 +14,9 @@ const chapter_five = "/?part=chapter-5"
 const retract_owl = "Retract change 1, OWL at 8 Across"
 const cab_and_bill: List<Text> = ["SAW CAB 1 Across", "MALT BILL 3 Across"]
 
-fn lines(tab: BrowserTab) -> List<Text> { tab.texts(css(".ledger .change")) }
-
-fn written(tab: BrowserTab) -> Text { lines(tab).map(line => line.words().list()[1]).join(" ") }
+fn written(tab: BrowserTab) -> Text {
+  listed_changes(tab).map(line => line.words().list()[1]).join(" ")
+}
 
 fn retract_button(at: Int) -> Text { css(".ledger li:nth-child({at + 1}) button") }
 
@@ -49,7 +51,7 @@ test "a retracted change is gone as if it had never been made, and a reload show
   tab.click(retract_owl)
   expect tab.is_focused(css(".ledger")) and tab.count(role(:dialog)) == 0
   if each(false, true) { tab.reload() }
-  expect tab.texts(css(".ledger h2")) == ["2 changes"] and lines(tab) == cab_and_bill
+  expect tab.texts(css(".ledger h2")) == ["2 changes"] and listed_changes(tab) == cab_and_bill
   expect tab.texts(role(:button, "Retract change 1, CAB at 1 Across")) == ["Retract"]
   expect tab.texts(role(:button, "Retract change 2, BILL at 3 Across")) == ["Retract"]
   expect words(tab) == "CAB BILL POACHER WREN EEL CHIP LITHE LAPEL REEL"
@@ -70,7 +72,7 @@ test "a change can be retracted by the keys alone, and Undo then takes back the 
   expect words(tab) == "SAW BILL POACHER WREN OWL SHIP LITHE LAPEL REEL"
   expect verdicts(tab) == "True False False False False"
   tab.click("Undo")
-  expect lines(tab) == ["EEL OWL 8 Across"]
+  expect listed_changes(tab) == ["EEL OWL 8 Across"]
 }
 
 test "a change that was written over can be retracted, and the line names what's now replaced" {
@@ -78,7 +80,7 @@ test "a change that was written over can be retracted, and the line names what's
   write(tab, "8 Across, EEL", "owl")
   write(tab, "8 Across, OWL", "gel")
   tab.click(retract_owl)
-  expect tab.is_visible("8 Across, GEL") and lines(tab) == ["EEL GEL 8 Across"]
+  expect tab.is_visible("8 Across, GEL") and listed_changes(tab) == ["EEL GEL 8 Across"]
 }
 
 test "a retraction that leaves every claim true is published, with no footnote of its own" {
@@ -116,7 +118,7 @@ test "retracting a change that the win needs takes back the win, but not the sta
   expect tab.is_visible("Publish")
   tab.click("Retract change 1, CAB at 1 Across")
   wait(3s)
-  expect lines(tab).size == 3 and verdicts(tab) == "True False True False True"
+  expect listed_changes(tab).size == 3 and verdicts(tab) == "True False True False True"
   expect not tab.is_visible("Publish") and standing(tab) == "★ 4 footnotes"
 }
 
@@ -139,19 +141,6 @@ test "a double click retracts one change, whatever moves into its place" {
   expect written(tab) == left and tab.is_focused(css(".ledger"))
 }
 
-// Taps a button, and then the same spot on the screen.
-fn double_tap(tab: BrowserTab, button: Str) {
-  wait(1s)
-  box = tab.bounding_box(button)
-  for _ in 0..2 {
-    page = tab.bounding_box(css(".page"))
-    (x, y) = (box.x + box.width / 2.0, box.y + box.height / 2.0)
-    tab.finger_down(css(".page"), x - page.x, y - page.y)
-    tab.finger_up()
-    wait(150ms)
-  }
-}
-
 test "so does a double tap on a phone, and a later tap retracts the next" {
   set_time_limit(120s)
   (button, left) = retractions[each(0..3)]
@@ -161,7 +150,8 @@ test "so does a double tap on a phone, and a later tap retracts the next" {
   // At the foot of the page the lines above move down, and elsewhere those below move up.
   tab.focus(button)
   tab.scroll_by(css("html"), 0.0, each(2000.0, -100.0))
-  double_tap(tab, button)
+  wait(1s)
+  tap_twice(tab, button, pause: 150ms)
   expect written(tab) == left and tab.is_focused(css(".ledger"))
   wait(1s)
   tab.tap(retract_button(0))
@@ -182,7 +172,7 @@ test "so does a key that's held down, or pressed twice" {
 
   tab.key_up(key)
   tab.press(key)
-  expect lines(tab) == cab_and_bill and tab.is_focused(css(".ledger"))
+  expect listed_changes(tab) == cab_and_bill and tab.is_focused(css(".ledger"))
 }
 
 test "retracting the only change leaves the desk as it began" {
@@ -200,9 +190,9 @@ test "two tabs that retract the same change at once take back only that one" {
   write_owl_cab_and_bill(tab)
   write_owl_cab_and_bill(other)
   other.click(retract_owl)
-  tab.store(:local, "the-book-is-never-wrong", saved(other), is_heard: false)
+  tab.store(:local, storage_key, saved(other), is_heard: false)
   tab.click(retract_owl)
-  expect lines(tab) == cab_and_bill and saved(tab) == saved(other)
+  expect listed_changes(tab) == cab_and_bill and saved(tab) == saved(other)
 }
 
 test "a change that a later one depends on stays, with all the others, and the note says why" {
@@ -229,16 +219,17 @@ test "a change that a later one depends on stays, with all the others, and the n
     write(tab, clue, word)
   }
 
-  before = (letters(tab), lines(tab), saved(tab))
+  before = (letters(tab), listed_changes(tab), saved(tab))
   tab.press_in(retract_button(0), "enter")
   expect tab.texts(css("li:first-child [role=alert]")) == [objection]
-  expect (letters(tab), lines(tab), saved(tab)) == before and tab.is_focused(retract_button(0))
+  expect (letters(tab), listed_changes(tab), saved(tab)) == before
+    and tab.is_focused(retract_button(0))
 
   // Once the later change has gone, so can the first.
   tab.click(retract_button(2))
   expect tab.count(role(:alert)) == 0
   tab.click(retract_button(0))
-  expect lines(tab) == cab_and_bill
+  expect listed_changes(tab) == cab_and_bill
 }
 
 test "the objection goes when the changes do, and a refusal doesn't publish a win" {
@@ -250,7 +241,7 @@ test "the objection goes when the changes do, and a refusal doesn't publish a wi
   tab.click("Back to the desk")
   tab.click(retract_button(4))
   wait(3s)
-  expect tab.count(role(:alert)) == 1 and lines(tab).size == 6
+  expect tab.count(role(:alert)) == 1 and listed_changes(tab).size == 6
   expect tab.is_focused(retract_button(4))
   tab.click("Undo")
   expect tab.count(role(:alert)) == 0
@@ -259,7 +250,7 @@ test "the objection goes when the changes do, and a refusal doesn't publish a wi
 // Opens a part as if these changes had been played in it.
 fn open_game(tab: BrowserTab, part: Part, changes: [Entry]) {
   game = `{"attempts":{"` + part.key() + `":{"changes":` + json.encode(changes) + "}}}"
-  tab.store(:local, "the-book-is-never-wrong", game)
+  tab.store(:local, storage_key, game)
   tab.visit("/?part={part.key()}")
 }
 
@@ -274,14 +265,14 @@ test "in any game a retraction shows what the other changes alone do, or leaves 
     at = rng.below(changes.size)
     remaining = changes[..at] + changes[at + 1..]
     open_game(other, part, remaining)
-    before = (letters(tab), lines(tab), saved(tab))
+    before = (letters(tab), listed_changes(tab), saved(tab))
     tab.click(retract_button(at))
-    if lines(other).size == remaining.size {
+    if listed_changes(other).size == remaining.size {
       expect tab.screen() == other.screen()
       changes = remaining
     } else {
-      expect (letters(tab), lines(tab), saved(tab)) == before
-      expect tab.has_text(role(:alert), "Without it, change {lines(other).size + 2}, ")
+      expect (letters(tab), listed_changes(tab), saved(tab)) == before
+      expect tab.has_text(role(:alert), "Without it, change {listed_changes(other).size + 2}, ")
     }
   }
 }
@@ -293,13 +284,14 @@ test "in a long list on a phone, an objection is in view and a retraction keeps 
   tab = open_phone("/", width: 320, height: 568)
   open_game(tab, :chapter(5), [entry_in(start, "1 Across", "CAB")] + to_and_fro)
   tab.focus(retract_button(1))
-  double_tap(tab, retract_button(1))
+  wait(1s)
+  tap_twice(tab, retract_button(1), pause: 150ms)
   wait(1s)
   (alert, list) = (tab.bounding_box(role(:alert)), tab.bounding_box(css(".ledger .scroller")))
-  expect lines(tab).size == 31 and alert.y >= max(list.y, 0.0)
+  expect listed_changes(tab).size == 31 and alert.y >= max(list.y, 0.0)
   expect alert.y + alert.height <= min(list.y + list.height, 568.0)
   tab.tap(retract_button(0))
   wait(1s)
-  expect lines(tab).size == 30
+  expect listed_changes(tab).size == 30
     and tab.bounding_box(retract_button(0)).overlaps(tab.bounding_box(css(".ledger .scroller")))
 }

@@ -2,11 +2,11 @@
 // listed.
 import random { Rng }
 import test_tabs { BrowserTab, css, open_tab, role }
-import ./contents { Part }
 import ./fitting { all_moves }
 import ./grid { Entry, Grid }
 import ./lexicon { is_listed, subjects, words_of_length }
-import ./playing { as_drawn, write }
+import ./playing { as_drawn, write_change }
+import ./samples { part_numbered }
 import ./wording { series }
 
 with test_tabs
@@ -34,7 +34,7 @@ fn expect_only_listed(tab: BrowserTab, grid: Grid) {
 }
 
 // A plain model: the words that wouldn't be listed if `change` were written over them regardless.
-fn plainly_spoiled(grid: Grid, change: Entry) -> List<Entry> {
+fn spoiled_by_overwriting(grid: Grid, change: Entry) -> List<Entry> {
   grid.entries
     .filter(entry => {
       letters = entry.slot.squares().map(square => {
@@ -50,32 +50,24 @@ fn plainly_spoiled(grid: Grid, change: Entry) -> List<Entry> {
     .sorted_by(entry => grid.shape.number_at(entry.slot.square(0)) else 0)
 }
 
-fn clue_of(grid: Grid, change: Entry) -> Text {
-  "{grid.shape.name_of(change.slot)}, {grid.word_at(change.slot)}"
-}
-
 // A listed word that would spoil at least one crossing.
 fn blocked_change(grid: Grid, edit rng: Rng) -> Entry {
   loop {
     slot = grid.shape.slots[rng.below(grid.shape.slots.size)]
     words = words_of_length(slot.length)
     change = Entry { slot, word: words[rng.below(words.size)] }
-    if not plainly_spoiled(grid, change).is_empty() { return change }
+    if not spoiled_by_overwriting(grid, change).is_empty() { return change }
   }
-}
-
-fn part_to_play(number: Int) -> Part {
-  if number <= 8 { :chapter(number) } else { :appendix(number) }
 }
 
 test "the page shows only listed words, whatever is searched for, pencilled or refused" {
   set_time_limit(120s)
   number = each(1..=10)
-  var rng = random.new(number), grid: Grid = part_to_play(number).open().puzzle.start()
-  tab = open_tab("/?part={part_to_play(number).key()}")
+  var rng = random.new(number), grid: Grid = part_numbered(number).open().puzzle.start()
+  tab = open_tab("/?part={part_numbered(number).key()}")
   for _ in 0..3 {
     change = blocked_change(grid, edit rng)
-    write(tab, clue_of(grid, change), change.word)
+    write_change(tab, grid, change)
     expect_only_listed(tab, grid)
 
     tab.type("Letters or a word", "")
@@ -87,7 +79,7 @@ test "the page shows only listed words, whatever is searched for, pencilled or r
     moves = all_moves(grid)
     move = moves[rng.below(moves.size)]
     other = open_tab(tab.address())
-    write(other, clue_of(grid, move.change), move.change.word)
+    write_change(other, grid, move.change)
     other.close()
     grid = copy move.after
     expect_only_listed(tab, grid)
@@ -99,12 +91,12 @@ test "a blocked word's refusal, row and pencilling give just the crossings that 
   set_time_limit(120s)
   number = each(1..=10)
   var rng = random.new(100 + number)
-  grid = part_to_play(number).open().puzzle.start()
-  tab = open_tab("/?part={part_to_play(number).key()}")
+  grid = part_numbered(number).open().puzzle.start()
+  tab = open_tab("/?part={part_numbered(number).key()}")
   for _ in 0..5 {
     change = blocked_change(grid, edit rng)
-    spoiled = plainly_spoiled(grid, change)
-    write(tab, clue_of(grid, change), change.word)
+    spoiled = spoiled_by_overwriting(grid, change)
+    write_change(tab, grid, change)
 
     places = spoiled.map(entry => "{entry.word} at {grid.shape.name_of(entry.slot)}")
     expect tab.texts(role(:alert)) == ["{change.word} would spoil {series(places)}."]

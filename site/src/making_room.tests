@@ -1,5 +1,5 @@
 import test_tabs { BrowserTab, css, open_tab, role, wait }
-import ./playing { forecasts, letters, open_phone, row, saved, verdicts, write }
+import ./playing { forecasts, letters, listed_changes, open_phone, row, saved, verdicts, write }
 
 with test_tabs
 
@@ -49,7 +49,7 @@ test "the card turns to each crossing and then back to the aim, and each step is
   expect tab.texts(css(".pencil")).join("") == "BROT" and tab.count(css(".forecast")) > 0
   tab.press("enter")
   expect has_words(tab, ["BROTHER", "SLAB", "NOVEL"])
-  expect tab.texts(css(".ledger .change"))
+  expect listed_changes(tab)
     == ["SHIP SLAP 1 Down", "LAPEL NAVEL 4 Down", "POACHER BROTHER 5 Across"]
   tab.click("Undo")
   expect has_words(tab, ["POACHER", "SLAP", "NAVEL"])
@@ -88,7 +88,7 @@ test "a legal word that isn't a step is written, and drops the aim" {
     and offered(tab) == "BASE"
   tab.type("Letters or a word", "case")
   tab.press("enter")
-  expect tab.texts(css(".ledger .change")) == ["HAZE CASE 1 Across"] and card(tab) == ""
+  expect listed_changes(tab) == ["HAZE CASE 1 Across"] and card(tab) == ""
   tab.click("3 Across, BLUES")
   expect card(tab) == "3 Across: instead of BLUES"
 }

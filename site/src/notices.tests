@@ -1,5 +1,5 @@
 import test_tabs { BrowserTab, css, open_tab }
-import ./playing { row, write }
+import ./playing { listed_changes, row, write }
 
 with test_tabs
 
@@ -33,5 +33,5 @@ test "a refusal takes the tally's place until the letters are changed" {
   tab.type("Letters or a word", "owl")
   expect notices(tab) == ["1 word fits."]
   tab.press("enter")
-  expect tab.texts(css(".ledger .change")) == ["EEL OWL 8 Across"]
+  expect listed_changes(tab) == ["EEL OWL 8 Across"]
 }

@@ -1,7 +1,18 @@
 // Steps and questions that several files' page tests share.
 import random { Rng }
 import test_tabs { BrowserTab, css, open_blank_tab, wait }
+import ./grid { Entry, Grid }
 import ./shape { Slot }
+
+// This is spelled apart from the page's own, since players' games would be lost if that changed.
+pub const storage_key = "the-book-is-never-wrong"
+
+// The first chapter's letters, before any change.
+pub const untouched = "HAZEOWBLUESIODOLT"
+
+// 1 Across in Chapter I, and 8 Across in Chapter V.
+pub const top_left = Slot { row: 0, column: 0, direction: :across, length: 4 }
+pub const bottom_right = Slot { row: 6, column: 4, direction: :across, length: 3 }
 
 // The letters that are drawn, row by row.
 pub fn letters(tab: BrowserTab) -> Text { tab.texts(css(".letter")).join("") }
@@ -18,11 +29,23 @@ pub fn as_drawn(tab: BrowserTab, slot: Slot) -> Text {
 
 pub fn verdicts(tab: BrowserTab) -> Text { tab.texts(css(".verdict")).join(" ") }
 
+// The lines of the list of changes, such as "EEL OWL 8 Across".
+pub fn listed_changes(tab: BrowserTab) -> List<Text> { tab.texts(css(".ledger .change")) }
+
+pub fn clue_of(grid: Grid, slot: Slot) -> Text {
+  "{grid.shape.name_of(slot)}, {grid.word_at(slot)}"
+}
+
 // `clue` is a label such as "1 Across, HAZE".
 pub fn write(tab: BrowserTab, clue: Str, word: Str) {
   tab.click(clue)
   tab.type("Letters or a word", word)
   tab.press_in("Letters or a word", "enter")
+}
+
+// `grid` is the one that the page shows.
+pub fn write_change(tab: BrowserTab, grid: Grid, change: Entry) {
+  write(tab, clue_of(grid, change.slot), change.word)
 }
 
 // These three changes win the first chapter.
@@ -68,7 +91,7 @@ pub fn forecasts(tab: BrowserTab) -> List<Text> {
   })
 }
 
-pub fn saved(tab: BrowserTab) -> Text? { tab.stored(:local, "the-book-is-never-wrong") }
+pub fn saved(tab: BrowserTab) -> Text? { tab.stored(:local, storage_key) }
 
 // A word's row on the card.
 pub fn row(word: Str) -> Text { css(".offer b", text: word) }
@@ -80,9 +103,9 @@ pub fn tap_at(tab: BrowserTab, x: F64, y: F64) {
   tab.finger_up()
 }
 
-// Taps a word, and then the same place again.
-pub fn tap_twice(tab: BrowserTab, word: Str, pause: Duration = 700ms) {
-  box = tab.bounding_box(row(word))
+// Taps the target, and then the same place again, whatever is there by then.
+pub fn tap_twice(tab: BrowserTab, target: Str, pause: Duration = 700ms) {
+  box = tab.bounding_box(target)
   (x, y) = (box.x + box.width / 2.0, box.y + box.height / 2.0)
   tap_at(tab, x, y)
   wait(pause)

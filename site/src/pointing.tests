@@ -1,14 +1,11 @@
 // Which word has the pencil, as the player turns from the mouse to the wheel and the keys.
 import random
 import test_tabs { BrowserTab, css, open_tab, role, wait }
-import ./playing { as_drawn, forecasts, open_phone, row, write }
-import ./shape { Slot }
+import ./playing {
+  as_drawn, bottom_right, forecasts, listed_changes, open_phone, row, top_left, write,
+}
 
 with test_tabs
-
-// 1 Across in Chapter I, and 8 Across in Chapter V.
-const top_left = Slot { row: 0, column: 0, direction: :across, length: 4 }
-const bottom_right = Slot { row: 6, column: 4, direction: :across, length: 3 }
 
 fn middle_of(tab: BrowserTab, target: Str) -> F64 {
   box = tab.bounding_box(target)
@@ -53,7 +50,7 @@ test "a word that the keys reach stays pencilled, though the list scrolls under 
   wait(1s)
   expect middle_of(tab, row("AIL")) < rested and as_drawn(tab, bottom_right) == "ELF"
   tab.press("enter")
-  expect tab.texts(css(".ledger .change")) == ["EEL ELF 8 Across"]
+  expect listed_changes(tab) == ["EEL ELF 8 Across"]
 }
 
 // A blocked word is pencilled with question marks, and this takes them for its letters.
@@ -176,7 +173,7 @@ test "the first arrow after a tap stays on the tapped word, and leaves it to Ent
   tab.press_in("Letters or a word", "down")
   expect pencil_and_write(tab) == ("OWL", false)
   tab.press("enter")
-  expect tab.texts(css(".ledger .change")) == ["EEL OWL 8 Across"]
+  expect listed_changes(tab) == ["EEL OWL 8 Across"]
 }
 
 test "a claim that's pointed at keeps its rings while the letters typed match no word" {

@@ -1,5 +1,5 @@
 import test_tabs { BrowserTab, css, open_tab, wait }
-import ./playing { win_first_chapter, write }
+import ./playing { listed_changes, win_first_chapter, write }
 
 with test_tabs
 
@@ -49,7 +49,7 @@ fn win_by_hints(tab: BrowserTab) -> Int {
     tab.click("Ask for a hint")
     words = tab.texts(css(".speech p"))[0].replace(".", "").words().map(word => Text(word))
     write(tab, css(".clue[aria-label^=\"{words[0]} {words[1]},\"]"), words[3])
-    if tab.is_visible("Publish") { return tab.count(css(".ledger .change")) }
+    if tab.is_visible("Publish") { return listed_changes(tab).size }
   }
 
   panic("the hints haven't won")

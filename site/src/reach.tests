@@ -31,7 +31,7 @@ test "a word that spoils nothing, and only repeats another, isn't within reach" 
 }
 
 // The rest is a plain model, which knows only what `with_entry` says.
-fn plainly_spoiled(grid: Grid, aim: Entry) -> List<Slot> {
+fn spoiled_by_refusal(grid: Grid, aim: Entry) -> List<Slot> {
   _ = grid.with_entry(aim) catch refusal {
     :spoils(entries) = refusal else return []
     return entries
@@ -50,7 +50,7 @@ pub fn plainly_reaches(grid: Grid, aim: Entry, crossings: [Slot]) -> Bool {
 
   // No later step alters this crossing, so there's no use in going on while it's still spoiled.
   moves_in(grid, next).any(move => {
-    not plainly_spoiled(move.after, aim).has(next)
+    not spoiled_by_refusal(move.after, aim).has(next)
       and plainly_reaches(move.after, aim, crossings[1..])
   })
 }
@@ -75,7 +75,7 @@ test "the words within reach are those that trying every change finds" {
     found = words_within_reach(grid, slot)
     for word in words_of_length(slot.length) {
       aim = Entry { slot, word }
-      spoiled = plainly_spoiled(grid, aim)
+      spoiled = spoiled_by_refusal(grid, aim)
       is_in_reach = not spoiled.is_empty() and plainly_reaches(grid, aim, spoiled)
       expect (aim, found.filter(reach => reach.word == word).map(reach => reach.spoiled))
         == (aim, [spoiled].filter(_ => is_in_reach))

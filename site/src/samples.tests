@@ -1,4 +1,4 @@
-// Crosswords that several files' tests share.
+// Crosswords and games that several files' tests share.
 import random
 import ./contents { Part }
 import ./fitting { moves_in }
@@ -39,4 +39,22 @@ pub fn random_game(seed: u16) -> Trail {
   }
 
   trail
+}
+
+// Plays these changes in a part. Each names a slot and a word, and has to be legal.
+pub fn trail_of(part: Part, changes: [(Str, Str)]) -> Trail {
+  start = part.open().puzzle.start()
+  trail = Trail.replay(start, changes.map(((name, word)) => entry_in(start, name, word)))
+  expect trail.changes.size == changes.size
+  trail
+}
+
+// The chapter with this number, or else the appendix.
+pub fn part_numbered(number: Int) -> Part {
+  if number <= 8 { :chapter(number) } else { :appendix(number) }
+}
+
+// Between them, the chapters and these two appendices have every kind of claim.
+pub fn parts_with_every_claim() -> List<Part> {
+  List.filled_by(8, at => Part.chapter(at + 1)) + [:appendix(21), :appendix(28)]
 }

@@ -1,6 +1,6 @@
 // The card in windows as small as zooming, or a phone's split screen, can make them.
 import test_tabs { BrowserTab, css, open_tab, role }
-import ./playing { open_phone, row, tap_twice }
+import ./playing { listed_changes, open_phone, row, tap_twice }
 
 with test_tabs
 
@@ -15,8 +15,6 @@ fn is_word_in_view(tab: BrowserTab, word: Str, height: Int) -> Bool {
   is_in_view(tab, row(word), css(".offers"), height)
 }
 
-fn changes(tab: BrowserTab) -> List<Text> { tab.texts(css(".ledger .change")) }
-
 test "in a short, narrow window, the wheel and the keys each reach a word, and write it" {
   set_time_limit(120s)
   (width, height) = each((480, 240), (320, 220))
@@ -30,13 +28,13 @@ test "in a short, narrow window, the wheel and the keys each reach a word, and w
 
   expect is_word_in_view(tab, "OWL", height)
   tab.click(row("OWL"))
-  expect changes(tab) == ["EEL OWL 8 Across"]
+  expect listed_changes(tab) == ["EEL OWL 8 Across"]
   tab.click("Undo")
   tab.click("8 Across, EEL")
   for _ in 0..=(tab.texts(css(".offer b")).find("OWL") else panic("OWL fits")) { tab.press("down") }
   expect is_word_in_view(tab, "OWL", height)
   tab.press("enter")
-  expect changes(tab) == ["EEL OWL 8 Across"]
+  expect listed_changes(tab) == ["EEL OWL 8 Across"]
 }
 
 test "on a phone's split screen, swiping reaches a word, and two taps write it" {
@@ -52,8 +50,8 @@ test "on a phone's split screen, swiping reaches a word, and two taps write it" 
     tab.finger_up()
   }
 
-  tap_twice(tab, "OWL")
-  expect changes(tab) == ["EEL OWL 8 Across"]
+  tap_twice(tab, row("OWL"))
+  expect listed_changes(tab) == ["EEL OWL 8 Across"]
 }
 
 // The smallest window, and those on either side of where the card changes its place or its spacing.

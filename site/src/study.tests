@@ -1,12 +1,12 @@
 import test_tabs { css, open_tab }
 import ./contents { Part }
-import ./playing { letters, verdicts, win_first_chapter, write }
+import ./playing {
+  letters, listed_changes, saved, storage_key, untouched, verdicts, win_first_chapter, write,
+  write_change,
+}
 import ./preface { commands }
 
 with test_tabs
-
-const untouched = "HAZEOWBLUESIODOLT"
-const storage_key = "the-book-is-never-wrong"
 
 test "changes are listed, and Undo takes back the last with its knock-ons" {
   tab = open_tab("/")
@@ -14,7 +14,7 @@ test "changes are listed, and Undo takes back the last with its knock-ons" {
   write(tab, "2 Down, EWE", "eye")
   write(tab, "3 Across, BLUES", "wheel")
   expect tab.texts(css(".ledger h2")) == ["2 changes"]
-  expect tab.texts(css(".ledger .change")) == ["EWE EYE 2 Down", "BLUES WHEEL 3 Across"]
+  expect listed_changes(tab) == ["EWE EYE 2 Down", "BLUES WHEEL 3 Across"]
   expect verdicts(tab) == "False True True"
   tab.click("Undo")
   expect letters(tab) == "HAZEOYBLUESIODOLT" and verdicts(tab) == "False True False"
@@ -43,10 +43,7 @@ test "each way of taking changes back acts on the part that's open, and on no ot
   tab = open_tab("/")
   write(tab, "2 Down, EWE", "eye")
   tab.visit("/?part={part.key()}")
-  for at, change in route.changes[..2] {
-    grid = route.grids[at]
-    write(tab, "{grid.shape.name_of(change.slot)}, {grid.word_at(change.slot)}", change.word)
-  }
+  for at, change in route.changes[..2] { write_change(tab, route.grids[at], change) }
 
   match how {
     :button => tab.click("Undo")
@@ -87,7 +84,7 @@ test "a save that was tampered with is only followed while it's legal" {
   tab = open_tab("/")
   write(tab, "2 Down, EWE", "eye")
   write(tab, "1 Across, HAZE", "hare")
-  tab.store(:local, storage_key, (tab.stored(:local, storage_key) else "").replace("HARE", "HXRE"))
+  tab.store(:local, storage_key, (saved(tab) else "").replace("HARE", "HXRE"))
   tab.reload()
   expect letters(tab) == "HAZEOYBLUESIODOLT"
   write(tab, "1 Across, HAZE", "hake")
@@ -113,7 +110,7 @@ test "every chapter can be won through the page, and its clues always match its 
   expect tab.count(css(".verdict", text: "False")) >= 3
   for at, change in route.changes {
     (before, after) = (route.grids[at], route.grids[at + 1])
-    write(tab, "{before.shape.name_of(change.slot)}, {before.word_at(change.slot)}", change.word)
+    write_change(tab, before, change)
     squares = after.shape.open_squares
     expect letters(tab).bytes == squares.map(square => u8(after.letter_at(square)))
     expect tab.texts(css(".clue b")).sorted() == after.entries.map(entry => entry.word).sorted()

@@ -1,6 +1,5 @@
-import ./contents { Part }
 import ./lexicon
-import ./samples { entry_in, grid_of, picture_of, random_game, sample_rows, slot_named }
+import ./samples { entry_in, grid_of, picture_of, random_game, sample_rows, slot_named, trail_of }
 
 test "a replay stops at the first change that isn't legal" {
   start = grid_of(sample_rows)
@@ -29,26 +28,19 @@ test "a refused change leaves the trail as it was, and the next legal one is sti
   expect trail.changes.size == 2 and trail.latest().entries == start.entries
 }
 
-// Plays these changes in Chapter V.
-fn trail_of(changes: [(Str, Str)]) -> Trail {
-  start = Part.chapter(5).open().puzzle.start()
-  trail = Trail.replay(start, changes.map(((name, word)) => entry_in(start, name, word)))
-  expect trail.changes.size == changes.size
-  trail
-}
-
 test "a change that's retracted takes its knock-ons with it, and the others stay" {
-  trail = trail_of([("8 Across", "OWL"), ("1 Across", "CAB"), ("3 Across", "BILL")])
-  expect trail.without(1) == trail_of([("8 Across", "OWL"), ("3 Across", "BILL")])
+  trail = trail_of(:chapter(5), [("8 Across", "OWL"), ("1 Across", "CAB"), ("3 Across", "BILL")])
+  expect trail.without(1) == trail_of(:chapter(5), [("8 Across", "OWL"), ("3 Across", "BILL")])
   expect trail.without(1).latest().word_at(slot_named(trail.start(), "1 Down")) == "SHIP"
 }
 
 test "a change can't be retracted if a later one would spoil, repeat or change nothing" {
-  spoiling = trail_of([("8 Across", "OWL"), ("1 Across", "CAB"), ("6 Down", "ROSE")])
+  spoiling = trail_of(:chapter(5), [("8 Across", "OWL"), ("1 Across", "CAB"), ("6 Down", "ROSE")])
   expect spoiling.without(0) fails Dependent { at: 2, refusal: :spoils(_) }
-  repeating = trail_of([("6 Down", "RAIL"), ("7 Across", "REEL")])
+  repeating = trail_of(:chapter(5), [("6 Down", "RAIL"), ("7 Across", "REEL")])
   expect repeating.without(0) fails Dependent { at: 1, refusal: :repeated("REEL") }
-  writing_back = trail_of([("8 Across", "OWL"), ("8 Across", "EEL"), ("1 Across", "CAB")])
+  writing_back =
+    trail_of(:chapter(5), [("8 Across", "OWL"), ("8 Across", "EEL"), ("1 Across", "CAB")])
   expect writing_back.without(0) fails Dependent { at: 1, refusal: :unchanged }
 }
 

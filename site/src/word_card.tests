@@ -1,10 +1,8 @@
 import random
 import test_tabs { BrowserTab, css, open_tab, role, wait }
-import ./playing { fidget, letters, row, verdicts, write }
+import ./playing { as_drawn, fidget, letters, row, top_left, untouched, verdicts, write }
 
 with test_tabs
-
-const untouched = "HAZEOWBLUESIODOLT"
 
 fn headings(tab: BrowserTab) -> List<Text> {
   tab.texts(css(".divider")).map(text => text.lower_ascii())
@@ -164,16 +162,6 @@ test "Enter writes the word that the pointer has pencilled in, and not the first
   expect letters(tab) == "HAREOWBLUESIODOLT"
 }
 
-// The word at 1 Across as it looks, with any pencilled letters over the printed ones.
-fn top_word(tab: BrowserTab) -> Text {
-  List
-    .filled_by(4, column => {
-      pencil = css(".pencilling [transform=\"translate({column * 60} 0)\"] .pencil")
-      tab.texts(pencil).first() else letters(tab)[column..=column]
-    })
-    .join("")
-}
-
 test "Enter writes the word that's shown or none, whatever the player did before" {
   set_time_limit(120s)
   var rng = random.new(1), written = Set<Text>()
@@ -185,7 +173,7 @@ test "Enter writes the word that's shown or none, whatever the player did before
 
     // While a claim's rings have the grid, the word is only highlighted on the card.
     highlighted = tab.texts(css(`.browsing [aria-selected="true"] b`)).join("")
-    shown = if tab.count(css(".ring")) > 0 { highlighted } else { top_word(tab) }
+    shown = if tab.count(css(".ring")) > 0 { highlighted } else { as_drawn(tab, top_left) }
     tab.press("enter")
     if letters(tab) == untouched {
       tab.press("escape")
