@@ -6,6 +6,36 @@ import ./wording
 
 with test_tabs
 
+test "pressing a claim rings its evidence, until it's pressed again" {
+  tab = open_tab("/")
+  expect tab.count(css(".ring")) == 0
+  tab.click(css(".book li:nth-child(1) button"))
+  tab.hover(css("h1"))
+  expect tab.count(css("circle.ring")) == 2
+  expect tab.attribute(css(".ring:nth-child(1)"), "transform") == "translate(180 0)"
+  expect tab.attribute(css(".ring:nth-child(2)"), "transform") == "translate(180 120)"
+  tab.click(css(".book li:nth-child(1) button"))
+  tab.hover(css("h1"))
+  expect tab.count(css(".ring")) == 0
+}
+
+test "pointing at a claim about a region shades it, and rings the words there" {
+  tab = open_tab("/")
+  tab.hover(css(".book li:nth-child(2) button"))
+  expect tab.attribute(css(".region"), "data-region") == "north"
+  expect ["x", "y", "width", "height"].map(name => tab.attribute(css(".ring"), name) else "")
+    == ["185", "5", "50", "170"]
+  tab.hover(css("h1"))
+  expect tab.count(css(".region")) == 0
+}
+
+test "a claim that's pressed by key is ringed, though the pointer rests on another" {
+  tab = open_tab("/")
+  tab.hover(css(".book li:nth-child(1) button"))
+  tab.press_in(css(".book li:nth-child(2) button"), "enter")
+  expect tab.count(css("rect.ring")) == 1 and tab.count(css("circle.ring")) == 0
+}
+
 test "the shading covers the two rows or columns on the side that the claim names" {
   set_time_limit(120s)
 

@@ -1,5 +1,5 @@
-import test_tabs { BrowserTab, css, open_tab }
-import ./playing { listed_changes, row, write }
+import test_tabs { BrowserTab, css, open_tab, role }
+import ./playing { letters, listed_changes, row, untouched, write }
 
 with test_tabs
 
@@ -34,4 +34,52 @@ test "a refusal takes the tally's place until the letters are changed" {
   expect notices(tab) == ["1 word fits."]
   tab.press("enter")
   expect listed_changes(tab) == ["EEL OWL 8 Across"]
+}
+
+test "a word that would spoil a crossing is refused, with the reason" {
+  tab = open_tab("/")
+  write(tab, "1 Across, HAZE", "hill")
+  expect tab.texts(role(:alert)) == ["HILL would spoil EWE at 2 Down."]
+  expect tab.count(css(".spoiled")) == 1 and letters(tab) == untouched
+  tab.type("Letters or a word", "h")
+  expect tab.count(role(:alert)) == 0
+}
+
+test "so is anything that isn't another listed word of the right length" {
+  (typed, reason) = each(
+    ("hzze", "HZZE isn’t in the word list."),
+    ("haze", "HAZE is there already."),
+    ("hazes", "1 Across needs four letters."),
+    ("café", "Only the letters A to Z can go in a square."),
+  )
+
+  tab = open_tab("/")
+  write(tab, "1 Across, HAZE", typed)
+  expect tab.texts(role(:alert)) == [reason] and letters(tab) == untouched
+}
+
+test "a refusal goes when the crossing that caused it is undone" {
+  tab = open_tab("/")
+  write(tab, "2 Down, EWE", "eye")
+  write(tab, "1 Across, HAZE", "halo")
+  expect tab.texts(role(:alert)) == ["HALO would spoil EYE at 2 Down."]
+  tab.press_in("Ask for a hint", "ctrl+z")
+  expect tab.texts(css(".tally")) == ["1 word fits."] and tab.count(role(:alert)) == 0
+}
+
+test "the card says when nothing fits or is within reach" {
+  tab = open_tab("/?part=appendix-1")
+  tab.click(css(".clue", showing: "OSTRICH"))
+  expect tab.texts(css(".tally")) == ["No other word fits here, or is within reach."]
+  expect tab.count(css(".offer")) == 0
+}
+
+test "a blocked word that's clicked is still under the mouse once it's been refused" {
+  set_time_limit(120s)
+  word = each("FEATHER", "BROTHER")
+  tab = open_tab("/?part=chapter-5")
+  tab.click("5 Across, POACHER")
+  place = tab.bounding_box(row(word))
+  tab.click(row(word))
+  expect tab.has_text(role(:alert), word) and tab.bounding_box(row(word)) == place
 }

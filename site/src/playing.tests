@@ -1,6 +1,6 @@
 // Steps and questions that several files' page tests share.
 import random { Rng }
-import test_tabs { BrowserTab, css, open_blank_tab, wait }
+import test_tabs { BoundingBox, BrowserTab, css, open_blank_tab, wait }
 import ./grid { Entry, Grid }
 import ./shape { Slot }
 
@@ -118,4 +118,12 @@ pub fn open_phone(address: Str, width: Int = 390, height: Int = 844) -> BrowserT
   tab.resize(width, height)
   tab.visit(address)
   tab
+}
+
+// Whether it's all in a window of this height, and clear of the card.
+pub fn is_readable(tab: BrowserTab, box: BoundingBox, height: Int) -> Bool {
+  card = tab.bounding_box(css(".index-card"))
+  box.y >= -1.0
+    and box.y + box.height <= F64(height) + 1.0
+    and not BoundingBox { ..box, height: box.height - 1.0 }.overlaps(card)
 }

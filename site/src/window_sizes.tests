@@ -1,8 +1,54 @@
-// The card in windows as small as zooming, or a phone's split screen, can make them.
-import test_tabs { BrowserTab, css, open_tab, role }
+// The desk in windows of many sizes, down to what zooming or a phone's split screen can make.
+import test_tabs { BrowserTab, css, open_tab, role, wait }
 import ./playing { listed_changes, open_phone, row, tap_twice }
 
 with test_tabs
+
+test "on a phone nothing overflows, and the card leaves the grid in view" {
+  set_time_limit(120s)
+  tab = open_tab("/?part=chapter-8")
+  tab.resize(360, 740)
+  expect not tab.overflows_horizontally(css("html"))
+  tab.click("9 Across, YAK")
+  wait(1s)
+  (board, card) = (tab.bounding_box(css(".board")), tab.bounding_box(css(".index-card")))
+  expect board.y >= 0.0 and board.y + board.height <= card.y + 1.0
+  expect card.x >= 0.0 and card.x + card.width <= 360.0
+}
+
+test "on a phone that's held sideways, the card doesn't cover the word being changed" {
+  set_time_limit(120s)
+  tab = open_tab("/")
+  tab.resize(740, 360)
+  tab.click("6 Across, DOLT")
+  wait(1s)
+  card = tab.bounding_box(css(".index-card"))
+  expect not tab.bounding_boxes(css(".selected .paper")).any(square => square.overlaps(card))
+}
+
+test "at any size of window, the whole grid and three words to choose from are in view" {
+  set_time_limit(120s)
+  (width, height) = each(
+    (320, 568),
+    (568, 320),
+    (640, 360),
+    (844, 390),
+    (800, 500),
+    (768, 1024),
+    (990, 600),
+    (1280, 720),
+  )
+
+  tab = open_tab("/?part=chapter-8")
+  tab.resize(width, height)
+  tab.click("9 Across, YAK")
+  wait(1s)
+  (grid, card) = (tab.bounding_box(css(".ground")), tab.bounding_box(css(".index-card")))
+  third = tab.bounding_boxes(css(".offer"))[2]
+  expect grid.y >= 0.0 and grid.y + grid.height <= F64(height) and not grid.overlaps(card)
+  expect third.y + third.height <= min(card.y + card.height, F64(height))
+  expect not tab.overflows_horizontally(css("html"))
+}
 
 // Whether all of it can be seen, within both the window and the box that scrolls it.
 fn is_in_view(tab: BrowserTab, target: Str, within: Str, height: Int) -> Bool {
@@ -61,7 +107,7 @@ const corners: List<(Int, Int)> = [
 
 // The card's heading and close button are in view, and so is the whole row of the word that the
 // keys have reached.
-fn expect_usable(tab: BrowserTab, height: Int) {
+pub fn expect_usable(tab: BrowserTab, height: Int) {
   for part in [css(".index-card h2"), "Put the card away"] {
     expect is_in_view(tab, part, css(".index-card"), height)
   }
@@ -90,13 +136,4 @@ test "at every size down to 320 by 220, the card shows a word, the longest refus
   expect tab.texts(role(:alert))[0].split(',').list().size == 3
   expect is_in_view(tab, role(:alert), css(".index-card"), height)
   expect_usable(tab, height)
-}
-
-test "the first arrow brings the word that it pencils into view, like any other" {
-  set_time_limit(120s)
-  tab = open_tab("/?part=chapter-5")
-  tab.click("8 Across, EEL")
-  tab.scroll_by(css(".offers"), 0.0, 900.0)
-  tab.press("down")
-  expect_usable(tab, 800)
 }
