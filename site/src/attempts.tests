@@ -92,7 +92,7 @@ test "retracting a change that a later one depends on saves nothing new" {
   expect progress == before
 }
 
-test "nor does retracting a change that isn't where it was" {
+test "retracting a change that isn't where it was saves nothing new" {
   var progress = Progress()
   write(edit progress, "2 Down", "EYE")
   write(edit progress, "6 Across", "DART")

@@ -104,7 +104,7 @@ test "a word that the keys reach stays pencilled, though the list scrolls under 
 // The word that a click would write. A heading in the list has none.
 fn under_mouse(tab: BrowserTab) -> Text? { tab.texts(css(".offer:hover b")).first() }
 
-test "a word that the page scrolls under the mouse is pencilled too" {
+test "a word that the page scrolls under the mouse is pencilled" {
   set_time_limit(120s)
   tab = open_tab("/?part=chapter-5")
   tab.resize(1366, 400)
@@ -139,7 +139,7 @@ test "pointing at a claim rings its evidence while a word is half typed" {
   expect tab.count(css(".ring")) == 0 and tab.texts(css(".pencil")) == ["K"]
 }
 
-test "so does pressing one after a subject has been chosen" {
+test "pressing a claim rings its evidence after a subject has been chosen" {
   tab = open_tab("/")
   tab.click("1 Across, HAZE")
   tab.type("Letters or a word", "ha")

@@ -54,7 +54,7 @@ test "the first appendix, the last, and the one in the README are as they were p
   ]
 }
 
-test "so is every appendix, and none is won in one change" {
+test "every appendix is as it was published, and none is won in one change" {
   set_time_limit(300s)
 
   // Each case is a ninth of them, given by its first number.
@@ -81,12 +81,12 @@ test "so is every appendix, and none is won in one change" {
   expect fingerprint(lines) == published
 }
 
-test "so are the chapters" {
+test "the chapters are as they were published" {
   expect fingerprint(chapters.flat_map(chapter => described(chapter.puzzle))) == "1cd29b14acaa73cb"
 }
 
 // A word that no appendix starts with may still be in someone's saved game.
-test "so is the word list, with its tags" {
+test "the word list and its tags are as they were published" {
   var lines = List<Text>()
   for length in 0..=7 {
     for word in lexicon.words_of_length(length) {
@@ -99,7 +99,7 @@ test "so is the word list, with its tags" {
 }
 
 // The tests above run natively, and this one runs the page's JavaScript.
-test "the page invents the same puzzles" with test_tabs {
+test "the page invents the same appendices as native code does" with test_tabs {
   part = Part.appendix(each(1, 2, 3, 77, 5000, 9999))
   puzzle = part.open().puzzle
   tab = open_tab("/?part={part.key()}")

@@ -141,7 +141,7 @@ test "a double click retracts one change, whatever moves into its place" {
   expect written(tab) == left and tab.is_focused(css(".ledger"))
 }
 
-test "so does a double tap on a phone, and a later tap retracts the next" {
+test "a double tap on a phone retracts one change, and a later tap retracts the next" {
   set_time_limit(120s)
   (button, left) = retractions[each(0..3)]
   tab = open_phone(chapter_five, width: 360, height: 740)
@@ -158,7 +158,7 @@ test "so does a double tap on a phone, and a later tap retracts the next" {
   expect written(tab) == left.words().list()[1] and not tab.overflows_horizontally(css("html"))
 }
 
-test "so does a key that's held down, or pressed twice" {
+test "a key that's held down or pressed twice retracts one change" {
   set_time_limit(120s)
   key = each("enter", "space")
   tab = open_tab(chapter_five)

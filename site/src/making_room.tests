@@ -106,7 +106,7 @@ test "the card is put away if the last step writes the aim too" {
 
 type Dropping = other_slot | card_away | other_tab | reload
 
-test "the aim is dropped for good in each of the other ways, and the changes stay" {
+test "another slot, closing the card, another tab or a reload ends the aim, and its steps stay" {
   set_time_limit(120s)
   how = Dropping.all[each(0..Dropping.all.size)]
   tab = aim_for_brother()

@@ -45,7 +45,7 @@ test "a word that would spoil a crossing is refused, with the reason" {
   expect tab.count(role(:alert)) == 0
 }
 
-test "so is anything that isn't another listed word of the right length" {
+test "anything but another listed word of the right length is refused, with the reason" {
   (typed, reason) = each(
     ("hzze", "HZZE isn’t in the word list."),
     ("haze", "HAZE is there already."),

@@ -171,11 +171,11 @@ test "verdicts and evidence agree with a plain reading, in every pattern" {
   for pattern in setter.patterns { compare(setter.set_crossword(pattern, edit rng)) }
 }
 
-test "and in any crossword that could be set" (seed: u16) {
+test "verdicts and evidence agree with a plain reading, in any crossword that's set" (seed: u16) {
   var rng = random.new(seed)
   compare(setter.set_crossword(setter.patterns[seed % setter.patterns.size], edit rng))
 }
 
-test "and where a refreshment crosses an animal twice, with HAKE as each" {
+test "verdicts and evidence agree with a plain reading, where HAKE has both tags of a crossing" {
   compare(grid_of(["HAKE#", "A##W#", "MOTEL", "#L##I", "#DUNE"]))
 }

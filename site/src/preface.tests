@@ -8,7 +8,7 @@ test "How to play explains the forecast and making room" {
   expect tab.texts(css("dialog ul b")) == ["The forecast.", "Making room."]
 }
 
-test "and what spoiling a crossing means" {
+test "How to play says what spoiling a crossing means" {
   tab = open_tab("/")
   tab.click("How to play")
   expect tab.has_text(
@@ -17,7 +17,7 @@ test "and what spoiling a crossing means" {
   )
 }
 
-test "and that a change can be retracted" {
+test "How to play says that a change can be retracted" {
   tab = open_tab("/")
   tab.click("How to play")
   expect tab.has_text(

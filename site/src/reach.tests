@@ -13,7 +13,7 @@ fn described(grid: Grid, name: Str) -> List<Text> {
   })
 }
 
-test "those that spoil fewest come first, and each names its crossings" {
+test "the words within reach that spoil fewest come first, and each names its crossings" {
   expect described(Part.chapter(5).open().puzzle.start(), "5 Across") == [
     "FEATHER by 1 Down",
     "HEATHER by 1 Down",

@@ -25,7 +25,7 @@ test "a word within reach is refused with the word that it would spoil, as that 
   expect tab.is_visible("Make room") and row_says(tab, "TEACHER") == "alter 1 Down"
 }
 
-test "it's pencilled with a question mark where it would spoil a crossing, which is looped" {
+test "a word is pencilled with a question mark where it would spoil a crossing, which is looped" {
   tab = open_tab("/?part=chapter-5")
   tab.click("5 Across, POACHER")
   tab.click(row("TEACHER"))
@@ -60,7 +60,7 @@ test "a typed word may spoil every one of its crossings" {
     == ["RAINBOW would spoil COOT at 1 Down, THIEF at 2 Down, UMBER at 4 Down and TANK at 6 Down."]
 }
 
-test "a tapped word is pencilled and refused in the same way" {
+test "a tapped word that would spoil a crossing is pencilled with a question mark, and refused" {
   set_time_limit(120s)
   tab = open_phone("/?part=chapter-4")
   tab.tap(css(`.clue[aria-label^="2 Down"]`))

@@ -1,3 +1,4 @@
+// On a touch screen, a tap brings its forecast into view and leaves the word where it was.
 import random
 import test_tabs { BrowserTab, css, wait }
 import ./playing {
@@ -38,7 +39,7 @@ test "on a tablet that's held sideways, two taps in one place write the word" {
   expect listed_changes(tab) == ["RAY ALL 2 Across"]
 }
 
-test "so they do on a shorter one, far down the list" {
+test "on a short tablet, two taps in one place write a word that's far down the list" {
   set_time_limit(120s)
   tab = open_phone("/?part=chapter-5", width: 1024, height: 690)
   tab.tap("8 Across, EEL")
@@ -87,7 +88,7 @@ test "no tap moves the word that it lands on, however the page and the list were
   expect taps >= 6
 }
 
-test "nor does saying that the word would win, on the narrowest card" {
+test "saying that a tapped word would win doesn't move it, even on the narrowest card" {
   set_time_limit(120s)
   tab = open_phone("/", width: 544, height: 320)
   write(tab, "3 Across, BLUES", "wheel")
@@ -99,7 +100,7 @@ test "nor does saying that the word would win, on the narrowest card" {
   expect tab.is_visible("This would win.")
 }
 
-test "a tablet held sideways still brings every claim into view at a tap, where they fit" {
+test "a tablet held sideways brings every claim into view at a tap, where they fit" {
   set_time_limit(120s)
   (width, height) = each((1024, 768), (1180, 820))
   tab = open_phone("/?part=chapter-8", width: width, height: height)

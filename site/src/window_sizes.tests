@@ -26,7 +26,7 @@ test "on a phone that's held sideways, the card doesn't cover the word being cha
   expect not tab.bounding_boxes(css(".selected .paper")).any(square => square.overlaps(card))
 }
 
-test "at any size of window, the whole grid and three words to choose from are in view" {
+test "on a phone's whole screen or a larger one, the grid and three words are in view" {
   set_time_limit(120s)
   (width, height) = each(
     (320, 568),

@@ -8,7 +8,7 @@ fn printed(statement: Statement) -> Text {
   "{sentence(statement, grid.shape)} {note_under(statement, statement.check(grid), grid)}"
 }
 
-test "claims about letters" {
+test "claims about letters are put into English, with their notes" {
   expect printed(:letter_count('E', 4)) == "There were exactly four Es. The grid has six."
   expect printed(:letter_count('A', 2)) == "There were exactly two A’s. The grid has three."
   expect printed(:letter_count('S', 1)) == "There was exactly one S. The grid has none."
@@ -23,7 +23,7 @@ test "claims about letters" {
     == "No word stooped to a double letter. The grid has two: CREEP and EEL."
 }
 
-test "claims about tags" {
+test "claims about tags are put into English, with their notes" {
   slot = slot_named(grid_of(sample_rows), "2 Down")
   expect printed(:tag_count(:person, 2)) == "Exactly two people took part. The grid has none."
   expect printed(:none_in(:animal, :north))
@@ -33,7 +33,7 @@ test "claims about tags" {
   expect printed(:tag_at(:animal, slot)) == "2 Down was, beyond question, an animal. It is TOE."
 }
 
-test "claims about crossings" {
+test "claims about crossings are put into English, with their notes" {
   expect printed(:crossing(:animal, :body)) == "An animal crossed a body part. CAT crosses TOE."
   expect printed(:crossing(:tool, :colour)) == "A tool crossed a colour. The grid has neither."
   expect printed(:crossing(:tool, :plant)) == "A tool crossed a plant. The grid has only PEAR."
@@ -41,7 +41,7 @@ test "claims about crossings" {
     == "Two animals crossed paths. The grid has CAT and EEL, but no such crossing."
 }
 
-test "claims about the alphabet" {
+test "claims about the alphabet are put into English, with their notes" {
   expect printed(:longest_first)
     == "The longest word came first alphabetically. CAT comes before CREEP."
   expect printed(:longest_last)
@@ -89,7 +89,7 @@ test "a refusal says what's in the way" {
   expect objection_to("CAT") == "CAT is there already."
 }
 
-test "and names a word that would be there twice" {
+test "a refusal names a word that would be there twice" {
   grid = grid_of(sample_rows)
   expect objection(:repeated("EEL"), entry_in(grid, "2 Down", "EEL"), grid.shape)
     == "EEL would be in the grid twice."
