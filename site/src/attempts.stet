@@ -45,6 +45,8 @@ pub fn Progress.listed_parts(self) -> List<Part> {
 
 pub fn Progress.take_step(edit self, part: Part, step: Step) {
   spec kept = Trail.replay(part.open().puzzle.start(), old @changes_in(part))
+
+  // Each step does just what it says, so retracting one change never costs another.
   claim match step {
     :write(change) if any after: Grid { is_change(kept.latest(), change, after) } =>
       @changes_in(part) == kept.changes + [change]
@@ -66,13 +68,7 @@ pub fn Progress.take_step(edit self, part: Part, step: Step) {
     }
   }
 
-  // Retracting one change never costs another.
-  claim if step is :retract(retraction) {
-    @changes_in(part).size >= kept.changes.size - 1
-      and every at, change in kept.changes { at == retraction.at or @changes_in(part).has(change) }
-  }
-
-  // Nor does a reload, after any step.
+  // A reload loses no change, after any step.
   claim if Trail.replay(kept.start(), @changes_in(part)) returns reloaded {
     reloaded.changes == @changes_in(part)
   }

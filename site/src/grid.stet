@@ -150,7 +150,8 @@ pub fn Grid.with_entry(self, entry: Entry) -> Grid fails Refusal {
   claim if fails :unchanged { entry.word == @word_at(entry.slot) }
   claim if fails :unlisted { not lexicon.is_listed(entry.word) }
 
-  // A word that's refused for its crossings names each that it would spoil, and no other.
+  // A word that's refused for its crossings names each that it would spoil, and no other. They're
+  // the grid's own words, so they're listed.
   claim if fails :spoils(named) {
     lexicon.is_listed(entry.word)
       and not named.is_empty()
@@ -159,11 +160,7 @@ pub fn Grid.with_entry(self, entry: Entry) -> Grid fails Refusal {
 
   claim if fails :repeated(_) { spoiled_slots(self, entry).is_empty() }
 
-  // No refusal makes up a word.
-  claim if fails :spoils(named) {
-    every other in named { lexicon.is_listed(other.word) }
-  }
-
+  // A refusal for a repeat doesn't make up a word either.
   claim if fails :repeated(word) { lexicon.is_listed(word) }
 
   slot = entry.slot

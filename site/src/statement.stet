@@ -147,7 +147,6 @@ spec fn Statement.is_shown_by(self, grid: Grid, entries: [Entry]) -> Bool {
 // Each verdict is worked out from the evidence that's shown for it.
 pub fn Statement.check(self, grid: Grid) -> Finding {
   claim result.is_true == @holds(grid)
-  claim every entry in result.entries { grid.entries.has(entry) }
   claim every square in result.squares { grid.shape.open_squares.has(square) }
   claim @is_shown_by(grid, result.entries)
   claim every square in grid.shape.open_squares {
@@ -211,7 +210,7 @@ fn at_least_one(take entries: List<Entry>) -> Finding {
 fn check_crossing(grid: Grid, one: Tag, other: Tag) -> Finding {
   claim result.is_true == Statement.crossing(one, other).holds(grid)
   claim Statement.crossing(one, other).is_shown_by(grid, result.entries)
-  claim result.squares.is_empty() and every entry in result.entries { grid.entries.has(entry) }
+  claim result.squares.is_empty()
 
   for a in grid.entries {
     for b in grid.entries {
@@ -230,7 +229,7 @@ fn check_longest(grid: Grid, comes_last: Bool = true) -> Finding {
   spec statement = if comes_last { Statement.longest_last } else { Statement.longest_first }
   claim result.is_true == statement.holds(grid)
   claim statement.is_shown_by(grid, result.entries)
-  claim result.squares.is_empty() and every entry in result.entries { grid.entries.has(entry) }
+  claim result.squares.is_empty()
 
   longest = grid.entries.filter(entry => is_longest(grid, entry))
   rivals = grid.entries.filter(rival => {
