@@ -6,12 +6,11 @@
   mask: conic-gradient(from -45deg at bottom, #0000, #000 1deg 89deg, #0000 90deg) 50% / 12px 100%;
 }
 
-.puzzle {
-  --usual-width: max(19rem, 100dvh - 22rem);
+.puzzle { --usual-width: max(19rem, 100dvh - 22rem); max-width: var(--usual-width); margin: auto }
+.puzzle:has(:global(.selected)) {
   max-width: var(--grid-beside-card, var(--usual-width));
-  margin: auto;
+  scroll-margin-bottom: var(--covered);
 }
-.puzzle:has(:global(.selected)) { scroll-margin-bottom: var(--covered) }
 
 .clues { display: grid; grid-template-columns: 1fr 1fr; gap: 0.8rem; padding: 0 0.3rem }
 h3 { margin-bottom: 0.2rem; border-bottom: 2px solid var(--ink) }

@@ -39,11 +39,7 @@
 
 /* A short window has no room for the card under the grid, so it lies beside it. */
 @media (34rem <= width <= 62rem) and (height <= 34rem) {
-  .desk { --covered: 0px }
-  .desk:has(:global(.index-card)) {
-    --grid-beside-card: min(19rem, 100dvh);
-    grid-template-columns: minmax(0, 28rem);
-    padding: 0 0 0 46vw;
-  }
+  .desk { --covered: 0px; --grid-beside-card: min(19rem, 100dvh) }
+  .desk:has(:global(.index-card)) { grid-template-columns: minmax(0, 28rem); padding: 0 0 0 46vw }
   .side :global(.index-card) { inset: 0 auto 0 0; width: 46vw; height: auto }
 }
