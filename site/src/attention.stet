@@ -27,7 +27,7 @@ data Grip {
   held: Text? = none,
 }
 
-// Whatever a row doesn't name is given up.
+// Whatever a turn doesn't set or keep here is given up.
 fn Grip.after(self, turn: Turn) -> Grip {
   match turn {
     :new_card(aim) => Grip { held: aim }
