@@ -1,5 +1,5 @@
-import test_tabs { css, open_tab, role }
-import ./playing { letters, untouched, write }
+import test_tabs { css, open_tab, role, wait }
+import ./playing { letters, untouched, verdicts, write }
 
 with test_tabs
 
@@ -31,4 +31,23 @@ test "the keys undo a change and open the leaves, but not while a word is being 
   tab.click("Very good")
   tab.press("c")
   expect tab.texts(css("dialog h2")) == ["Contents"]
+}
+
+test "Chapter I plays through to its published page as README.md shows" {
+  tab = open_tab("/")
+  tab.click("3 Across, BLUES")
+  for key in ["w", "h", "e", "e", "l"] { tab.press(key) }
+  expect tab.count(css(".forecast")) > 0
+  tab.press("enter")
+  expect verdicts(tab) == "False False True"
+  write(tab, "1 Down, HOW", "dew")
+  expect verdicts(tab) == "True False True"
+  expect tab.is_visible("I never doubted it. One point remains.")
+  tab.click("1 Across, DAZE")
+  tab.type("Letters or a word", "feta")
+  expect tab.is_visible("This would win.")
+  tab.press("enter")
+  wait(2s)
+  expect tab.count(css(".footnotes li")) == 3
+  expect tab.is_visible("Three footnotes, just as expected. The publishers are relieved.")
 }
